@@ -1,0 +1,3 @@
+// crashdump: reads crash dumps and symbol files, and rebuilds each thread's call stack.
+
+fn main() {}
