@@ -1,5 +1,6 @@
 // A table from address ranges to values. Modules, pieces of memory, functions, lines and frame
 // sizes are all kept in one of these.
+import bytes { Bytes }
 import ./machine { Range }
 
 pub data Entry<T> { range: Range, value: T }
@@ -7,6 +8,8 @@ pub data Entry<T> { range: Range, value: T }
 // The claim compares only neighbors, so that it's quick to test when a file is read.
 pub type RangeMap<T> { pub readonly entries: List<Entry<T>> }
   claim every i in 1..@entries.size { @entries[i - 1].range.end <= @entries[i].range.start }
+
+pub RangeMap<T: Bytes<For>> is Bytes
 
 pub data Overlap { first: Range, second: Range }
 
