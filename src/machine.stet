@@ -1,5 +1,6 @@
 // The invented machine. It's little-endian, and its addresses, registers and instructions all have
 // 32 bits.
+import bytes { Bytes }
 
 pub const word_size = 4
 pub const address_space_size = 1 << 32
@@ -11,6 +12,12 @@ pub type Boundary = Int where 0 <= it <= address_space_size
 
 // The addresses from `start` up to, but not including, `end`.
 pub data Range { start: Word, end: Boundary } where start < end
+
+pub Range is Bytes
+
+pub Range is Shown {
+  fn text(self) -> Text { "0x{@start.hex(1)}..0x{@end.hex(1)}" }
+}
 
 pub fn Range.between(start: Int, end: Int) -> Range? {
   if 0 <= start < end <= address_space_size { Range { start, end } } else { none }

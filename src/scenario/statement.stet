@@ -1,6 +1,7 @@
 // Splits a scenario into statements, one for each line, and reads their words.
 import codec
 import /src/machine { Range, Word }
+import /src/range_map { Overlap }
 
 pub data Mistake { line: Int, message: Text }
 
@@ -65,6 +66,10 @@ pub fn Statement.mistake(self, message: Str) -> Mistake { Mistake { line: @line,
 
 pub fn Statement.out_of_place(self, expected: Str) -> Mistake {
   @mistake("expected {expected}, but found '{@keyword}'")
+}
+
+pub fn Statement.overlap(self, what: Str, overlap: Overlap) -> Mistake {
+  @mistake("the {what} at {overlap.first} and {overlap.second} overlap")
 }
 
 pub fn Statement.has_more(self) -> Bool { not @rest.is_empty() }
