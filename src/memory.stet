@@ -1,10 +1,13 @@
 // The scattered pieces of memory that a dump holds. Every read is optional, and there's no other
 // way to reach the bytes, so missing memory can't be mistaken for a value.
+import bytes { Bytes }
 import ./machine { Word }
 import ./range_map { Entry, RangeMap }
 
 pub type Memory { pieces: RangeMap<List<u8>> }
   claim every piece in @pieces.entries { piece.value.size == piece.range.end - piece.range.start }
+
+pub Memory is Bytes
 
 pub type Piece = Entry<List<u8>> where it.value.size == it.range.end - it.range.start
 
