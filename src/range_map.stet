@@ -46,3 +46,9 @@ pub fn RangeMap.at<T>(self, address: Int) -> read Entry<T>? {
   found = try @at_or_above(address)
   if found.range.has(address) { found } else { none }
 }
+
+pub fn RangeMap.map<T, U>(self, convert: fn(T) -> U) -> RangeMap<U> {
+  RangeMap {
+    entries: @entries.map(entry => Entry { range: entry.range, value: convert(entry.value) }),
+  }
+}
