@@ -1,0 +1,68 @@
+// The symbol files at hand. A `Location` is the only way to reach their contents, and it can't pair
+// a module with another build's symbols.
+import ./dump { Module }
+import ./machine { Word }
+import ./range_map { RangeMap }
+import ./symbols { Build, FrameShape, SourceLine, Symbols }
+
+pub type Library { by_build: Map<Build, Symbols> = Map() }
+  claim every build, symbols in @by_build { symbols.build == build }
+
+// Two symbol files say different things about one build, so one of them is wrong.
+pub data Conflict { build: Build }
+
+pub fn Library.new() -> Library { Library {} }
+
+pub fn Library.add(edit self, take symbols: Symbols) {
+  claim fails == ((old @by_build).get(old symbols.build) is some(had) and had != old symbols)
+  claim if succeeds { @by_build.get(old symbols.build) == old symbols }
+  claim every build, had in old @by_build { @by_build.get(build) == had }
+
+  build = symbols.build
+  if @by_build.get(build) is some(had) and had != symbols { fail Conflict { build } }
+  @by_build[build] = symbols
+}
+
+pub fn Library.has(self, build: Build) -> Bool { @by_build.has(build) }
+
+// Lets a report explain why a module's symbols weren't used.
+pub fn Library.builds_of(self, module_name: Str) -> List<Build> {
+  @by_build.filter_map((build, symbols) => {
+    if symbols.module_name == module_name { some(copy build) } else { none }
+  })
+}
+
+// A position inside a loaded module.
+pub type Location {
+  pub readonly module: read Module,
+  pub readonly offset: Word,
+  symbols: read Symbols?,
+}
+  claim if @symbols is some(symbols) { symbols.build.id == @module.build.id }
+
+// Returns none if no module has this address.
+pub fn Library.locate(self, modules: RangeMap<Module>, address: Int) -> Location? {
+  claim (result is not none) == any loaded in modules.entries { loaded.range.has(address) }
+  claim if result is some(location) {
+    location.symbols == @by_build.get(location.module.build) and any loaded in modules.entries {
+      loaded.range.has(address)
+        and location.module == loaded.value
+        and location.offset == address - loaded.range.start
+    }
+  }
+
+  loaded = try modules.at(address)
+  Location {
+    module: loaded.value,
+    offset: address - loaded.range.start,
+    symbols: @by_build.get(loaded.value.build),
+  }
+}
+
+pub fn Location.function(self) -> read range_map.Entry<Text>? {
+  (try @symbols).functions.at(@offset)
+}
+
+pub fn Location.line(self) -> SourceLine? { (try @symbols).lines.at(@offset)?.value }
+
+pub fn Location.frame_shape(self) -> FrameShape? { (try @symbols).frames.at(@offset)?.value }
