@@ -4,12 +4,12 @@ import ./library { Library, Location }
 import ./machine { Boundary, Range, Word, word_size }
 import ./symbols { FrameShape }
 
-pub type Method = registers | frame_size
+pub type Method = registers | frame_size | scan
 
 // `address` is where the thread stopped, or for a caller, its call instruction. The return address
 // won't do, since it may be on the next line or in the next function. `fp` is none if it was saved
-// in memory that's missing.
-pub data Frame { address: Word, sp: Boundary, fp: Word?, found_by: Method }
+// in memory that's missing. A frame is a guess if it, or any frame on the way to it, was scanned.
+pub data Frame { address: Word, sp: Boundary, fp: Word?, found_by: Method, is_guess: Bool }
 
 // A reason that calls may be missing between a frame and the next one that was found.
 pub type Gap =
@@ -29,6 +29,10 @@ data Step { outcome: Outcome, gaps: List<Gap> = [] }
 // What a word of the stack says, if it's taken as a return address.
 type Slot = call_at(Word) | outermost | unusable(Gap)
 
+// `candidate` is a slot and the call that it would return from. `first_missing` is the first word
+// on the way there that the dump doesn't hold.
+data Search { candidate: (Word, Word)?, first_missing: Word? }
+
 type Walker { dump: read Dump, library: read Library, stack: Range }
 
 pub fn walk(dump: Dump, thread: Thread, library: Library) -> Trace {
@@ -46,20 +50,84 @@ pub fn walk(dump: Dump, thread: Thread, library: Library) -> Trace {
 }
 
 fn innermost(registers: Registers) -> Frame {
-  Frame { address: registers.pc, sp: registers.sp, fp: registers.fp, found_by: :registers }
+  Frame {
+    address: registers.pc,
+    sp: registers.sp,
+    fp: registers.fp,
+    found_by: :registers,
+    is_guess: false,
+  }
 }
 
 fn Walker.step(self, frame: Frame) -> Step {
-  shape = @locate(frame.address)?.frame_shape() else return Step { outcome: :lost }
-  slot = frame.sp + shape.size
-  match @read_slot(slot) {
-    :call_at(address) => {
-      fp = @restored_fp(frame, shape)
-      Step { outcome: :caller(Frame { address, sp: slot + word_size, fp, found_by: :frame_size }) }
+  var floor = @floor(frame), fp = frame.fp, gaps = List<Gap>()
+  if @locate(frame.address)?.frame_shape() is some(shape) {
+    slot = frame.sp + shape.size
+    caller_fp = @restored_fp(frame, shape)
+    match @read_slot(slot) {
+      :call_at(call) => return Step {
+        outcome: frame.called_from(call, slot, caller_fp, :frame_size),
+      }
+      :outermost => return Step { outcome: :outermost }
+      :unusable(gap) => {
+        gaps.push(gap)
+
+        // Any return address among this frame's locals is stale, so go on from above them. But a
+        // guess may be wrong about where they end.
+        if gap is not :outside_stack and not frame.is_guess {
+          floor = slot + word_size
+          fp = caller_fp
+        }
+      }
     }
-    :outermost => Step { outcome: :outermost }
-    :unusable(gap) => Step { outcome: :lost, gaps: [gap] }
   }
+
+  found = @search(floor, @stack.end)
+  if found.first_missing is some(address) { gaps.push_unique(:missing_memory(address)) }
+
+  (slot, call) = found.candidate else return Step { outcome: :lost, gaps }
+  Step { outcome: frame.called_from(call, slot, fp, :scan), gaps }
+}
+
+fn Frame.called_from(self, call: Word, slot: Word, fp: Word?, found_by: Method) -> Outcome {
+  is_guess = @is_guess or found_by is :scan
+  :caller(Frame { address: call, sp: slot + word_size, fp, found_by, is_guess })
+}
+
+// Returns the lowest address at which the frame's return address could be. After an overflow, or if
+// sp was overwritten, that's anywhere in the stack.
+fn Walker.floor(self, frame: Frame) -> Boundary {
+  if @stack.start <= frame.sp <= @stack.end { frame.sp } else { @stack.start }
+}
+
+// Looks through the aligned words from `start` up to `end` for the first plausible return address.
+fn Walker.search(self, start: Boundary, end: Boundary) -> Search {
+  var slot: Int = start.round_up(word_size), first_missing: Word? = none
+  while slot <= end - word_size {
+    if @dump.memory.word(slot) is some(value) {
+      if @is_plausible(value) {
+        return Search { candidate: (slot, value - word_size), first_missing }
+      }
+
+      slot += word_size
+    } else {
+      first_missing = first_missing else slot
+
+      // A hole can be gigabytes long, so it's crossed in one jump.
+      next = @dump.memory.next_held(slot + 1) else break
+      slot = Int(next).round_up(word_size)
+    }
+  }
+
+  Search { candidate: none, first_missing }
+}
+
+// A plausible return address comes right after an instruction in a module. If that module has
+// symbols, the instruction also has to be in a function.
+fn Walker.is_plausible(self, value: Word) -> Bool {
+  machine.is_aligned(value)
+    and @locate(value - word_size) is some(location)
+    and (not location.has_symbols() or location.function() is not none)
 }
 
 // Returns the value that fp had in this frame's caller.

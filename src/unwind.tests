@@ -1,6 +1,7 @@
 import ./samples
 
 // Sums up the walk of a thread with these lines, as in "copy registers, main frame_size, end".
+// A guess has a question mark.
 fn walked(lines: Str) -> Text {
   made = samples.sample(lines)
   trace = walk(made.dump, made.dump.failed_thread(), made.library)
@@ -8,7 +9,8 @@ fn walked(lines: Str) -> Text {
   for call in trace.calls {
     location = made.library.locate(made.dump.modules, call.frame.address)
     name: Text = location?.function()?.value else call.frame.address.hex(1)
-    parts.push("{name} {call.frame.found_by.name}")
+    mark = if call.frame.is_guess { "?" } else { "" }
+    parts.push("{name} {call.frame.found_by.name}{mark}")
     parts.extend(call.gaps.map(gap_text))
   }
 
@@ -49,4 +51,53 @@ test "a zero that isn't at the top of the stack doesn't end it" {
 
 test "a frame size isn't followed out of the stack" {
   expect walked("stop app+0x210 frame 4") == "load registers, (outside), lost"
+}
+
+test "a scanned frame is a guess, and so is all that follows it" {
+  expect walked("call app+0x110; call app+0x210; stop codec+0x10 frame 8; register fp 0")
+    == "20010 registers, load scan?, main frame_size?, end"
+}
+
+test "a scan passes over what can't be a return address" {
+  junk = "write $sp+0 0 app+0x212 app+0x804 app+0 codec+0x1004"
+  expect walked("call app+0x110; stop codec+0x10 frame 20; {junk}; register fp 0")
+    == "20010 registers, main scan?, end"
+}
+
+test "a wrong guess doesn't hide the frames under its supposed locals" {
+  expect walked("call app+0x110; stop codec+0x10 frame 8; write $sp+0 app+0x514; register fp 0")
+    == "20010 registers, copy scan?, (0 at 8ff8), main scan?, end"
+}
+
+test "after a call to a null pointer, the caller is on top of the stack" {
+  expect walked("call app+0x110; call app+0x210; stop 0 frame 0")
+    == "0 registers, load scan?, main frame_size?, end"
+}
+
+test "a scan says when it crosses missing memory" {
+  calls = "call app+0x110; call app+0x510; stop codec+0x10 frame 8; register fp 0"
+  expect walked("{calls}; omit $sp+5..$sp+13") == "20010 registers, (missing 8fdc), main scan?, end"
+}
+
+test "after an overwritten return address, the scan starts above the frame" {
+  calls = "call app+0x110; call app+0x510; stop app+0x510; register fp 0"
+  expect walked("{calls}; write $sp+8 app+0x214 0x41414141")
+    == "copy registers, (41414141 at 8fe0), main scan?, end"
+}
+
+test "a scan stays inside the thread's own stack" {
+  made = samples.from_scenario(
+    samples.modules + """
+      dump d
+        load app a1 at 0x10000
+        memory 0x7ffc 14010100
+        memory 0x9000 14010100
+        thread 1 stack 0x8000..0x9000
+          stop 0 frame 0
+          register sp 0x7ffc
+          fault bad jump
+      """
+  )
+
+  expect walk(made.dump, made.dump.failed_thread(), made.library).calls.size == 1
 }
