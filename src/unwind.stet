@@ -4,7 +4,7 @@ import ./library { Library, Location }
 import ./machine { Boundary, Range, Word, word_size }
 import ./symbols { FrameShape }
 
-pub type Method = registers | frame_size | scan
+pub type Method = registers | frame_size | frame_link | scan
 
 // `address` is where the thread stopped, or for a caller, its call instruction. The return address
 // won't do, since it may be on the next line or in the next function. `fp` is none if it was saved
@@ -13,9 +13,10 @@ pub data Frame { address: Word, sp: Boundary, fp: Word?, found_by: Method, is_gu
 
 // A reason that calls may be missing between a frame and the next one that was found.
 pub type Gap =
-  | outside_stack                      // the frame size leads out of the thread's stack
-  | missing_memory(Word)               // a return address may be here, but the dump doesn't have it
+  | outside_stack  // the frame size leads out of the thread's stack
+  | missing_memory(Word)  // a return address may be here, but the dump doesn't have it
   | not_code(slot: Word, value: Word)  // what should be the return address isn't one
+  | passed_over(Word)  // a frame link led past a plausible return address for this call
 
 // A frame, and the trouble that there was in finding its caller.
 pub data Call { frame: Frame, gaps: List<Gap> }
@@ -59,34 +60,65 @@ fn innermost(registers: Registers) -> Frame {
   }
 }
 
+// Finds the frame's caller by its size if it can, and otherwise falls back.
 fn Walker.step(self, frame: Frame) -> Step {
-  var floor = @floor(frame), fp = frame.fp, gaps = List<Gap>()
-  if @locate(frame.address)?.frame_shape() is some(shape) {
-    slot = frame.sp + shape.size
-    caller_fp = @restored_fp(frame, shape)
-    match @read_slot(slot) {
-      :call_at(call) => return Step {
-        outcome: frame.called_from(call, slot, caller_fp, :frame_size),
-      }
-      :outermost => return Step { outcome: :outermost }
-      :unusable(gap) => {
-        gaps.push(gap)
+  // Code outside every module is usually a wild jump, which has saved no link. fp is then still its
+  // caller's, and following it would skip the call that matters most.
+  location = @locate(frame.address) else return @scan(frame, @floor(frame), frame.fp, [])
+  shape = location.frame_shape() else return @fall_back(frame, @floor(frame), frame.fp, [])
 
-        // Any return address among this frame's locals is stale, so go on from above them. But a
-        // guess may be wrong about where they end.
-        if gap is not :outside_stack and not frame.is_guess {
-          floor = slot + word_size
-          fp = caller_fp
-        }
-      }
-    }
+  slot = frame.sp + shape.size
+  fp = @restored_fp(frame, shape)
+  match @read_slot(slot) {
+    :call_at(call) => Step { outcome: frame.called_from(call, slot, fp, :frame_size) }
+    :outermost => Step { outcome: :outermost }
+
+    // Any return address among this frame's locals is stale, so go on from above them. But a guess
+    // may be wrong about where they end.
+    :unusable(gap) if gap is not :outside_stack and not frame.is_guess =>
+      @fall_back(frame, slot + word_size, fp, [gap])
+    :unusable(gap) => @fall_back(frame, @floor(frame), frame.fp, [gap])
+  }
+}
+
+// Here and below, the caller's return address is at or above `floor`, and `gaps` are those so far.
+fn Walker.fall_back(self, frame: Frame, floor: Boundary, fp: Word?, gaps: [Gap]) -> Step {
+  @follow_link(frame, floor, fp, gaps) else @scan(frame, floor, fp, gaps)
+}
+
+// Returns none unless `fp` points to a link to an older frame, with a return address above it.
+fn Walker.follow_link(self, frame: Frame, floor: Boundary, fp: Word?, gaps: [Gap]) -> Step? {
+  link = try fp
+  if link < floor or not machine.is_aligned(link) { return none }
+
+  older = try @dump.memory.word(link)
+  if older != 0 and not link < older < @stack.end { return none }
+
+  slot = link + word_size
+  outcome: Outcome = match @read_slot(slot) {
+    :call_at(call) => frame.called_from(call, slot, older, :frame_link)
+    :outermost => :outermost
+    :unusable(_) => return none
   }
 
-  found = @search(floor, @stack.end)
-  if found.first_missing is some(address) { gaps.push_unique(:missing_memory(address)) }
+  // A function that saves no link leaves fp alone, so this link may belong to an older frame.
+  skipped = @search(floor, link)
+  var all_gaps = skipped.after(gaps)
+  if skipped.candidate is some((_, call)) { all_gaps.push(:passed_over(call)) }
+  Step { outcome, gaps: all_gaps }
+}
 
-  (slot, call) = found.candidate else return Step { outcome: :lost, gaps }
-  Step { outcome: frame.called_from(call, slot, fp, :scan), gaps }
+fn Walker.scan(self, frame: Frame, floor: Boundary, fp: Word?, gaps: [Gap]) -> Step {
+  found = @search(floor, @stack.end)
+  (slot, call) = found.candidate else return Step { outcome: :lost, gaps: found.after(gaps) }
+  Step { outcome: frame.called_from(call, slot, fp, :scan), gaps: found.after(gaps) }
+}
+
+// Returns `gaps`, followed by any memory that the search missed.
+fn Search.after(self, gaps: [Gap]) -> List<Gap> {
+  var all = copy gaps
+  if @first_missing is some(address) { all.push_unique(:missing_memory(address)) }
+  all
 }
 
 fn Frame.called_from(self, call: Word, slot: Word, fp: Word?, found_by: Method) -> Outcome {

@@ -23,6 +23,7 @@ fn gap_text(gap: Gap) -> Text {
     :outside_stack => "(outside)"
     :missing_memory(at) => "(missing {at.hex(1)})"
     :not_code(slot, value) => "({value.hex(1)} at {slot.hex(1)})"
+    :passed_over(call) => "(past {call.hex(1)})"
   }
 }
 
@@ -100,4 +101,54 @@ test "a scan stays inside the thread's own stack" {
   )
 
   expect walk(made.dump, made.dump.failed_thread(), made.library).calls.size == 1
+}
+
+test "a link is followed where there's no frame size, and sizes take over again" {
+  calls = "call app+0x110; call app+0x510; call app+0x310 frame 40 linked"
+  expect walked("{calls}; stop codec+0x10 frame 8 linked")
+    == "20010 registers, render frame_link, copy frame_link, main frame_size, end"
+}
+
+test "a frame size restores fp for a later link" {
+  calls = "call codec+0x10 frame 4 linked; call app+0x310 frame 40 linked; call app+0x210"
+  expect walked("{calls}; stop app+0x510; register fp 0")
+    == "copy registers, load frame_size, render frame_size, 20010 frame_link, end"
+}
+
+test "a link that skips a call says so" {
+  expect walked("call app+0x110; call app+0x210; stop codec+0x10 frame 8")
+    == "20010 registers, (past 10210), main frame_link, end"
+}
+
+test "a link that crosses missing memory says so" {
+  expect walked("call app+0x110; call app+0x210; stop codec+0x10 frame 8; omit $sp+8..$sp+12")
+    == "20010 registers, (missing 8fdc), main frame_link, end"
+}
+
+test "a link picks up the walk after a missing return address" {
+  expect walked("call app+0x110; call app+0x210; stop app+0x210; omit $sp+16..$sp+17")
+    == "load registers, (missing 8fdc), main frame_link, end"
+}
+
+test "a link that can't be right is left for a scan" {
+  damage = each(
+    "register fp $sp+5",
+    "register fp 0x8000",
+    "register fp 0xfffffffc",
+    "write $sp+4 $sp+4",
+    "write $sp+4 0x9000",
+  )
+
+  expect walked("call app+0x110; stop codec+0x10 frame 8 linked; {damage}")
+    == "20010 registers, main scan?, end"
+}
+
+test "a missing link isn't taken for the zero that ends the chain" {
+  expect walked("call app+0x110; stop codec+0x10 frame 8 linked; omit $sp+4..$sp+8")
+    == "20010 registers, (missing 8fec), main scan?, end"
+}
+
+test "a link still works when sp is garbage" {
+  expect walked("call app+0x110; stop app+0x210; register sp " + each("0", "0xffffffff"))
+    == "load registers, (outside), (missing 8000), main frame_link, end"
 }
