@@ -152,3 +152,84 @@ test "a link still works when sp is garbage" {
   expect walked("call app+0x110; stop app+0x210; register sp " + each("0", "0xffffffff"))
     == "load registers, (outside), (missing 8000), main frame_link, end"
 }
+
+// The tests below compare a walk with the calls that were really made.
+
+type Code = sized | sized_at_run_time | without_symbols
+type LocalCount = Int where 0 <= it <= 4
+type Distance = Int where 0 <= it <= 120
+
+data RealCall { code: Code, locals: LocalCount, is_linked: Bool, has_stale_address: Bool }
+type RealCalls = List<RealCall> where 1 <= it.size <= 12
+
+// Each call has a function of its own. This is its address, for the call at that depth.
+fn real_address(depth: Int, call: RealCall) -> Int {
+  if call.code is :without_symbols { 0x20000 + 16 * depth } else { 0x10000 + 16 * depth }
+}
+
+// `calls` starts with the outermost. Each of `holes` is a byte, counted from sp, that's left out.
+fn walk_real(calls: [RealCall], holes: [Distance]) -> Trace {
+  var tables = "function 0x800..0x900 returned\nframe 0x800..0x900 8\n", lines = "", damage = ""
+  var sp = 0x9000
+  for depth, call in calls {
+    size = 4 * call.locals + if call.is_linked { 4 } else { 0 }
+    shape = "{size} {if call.is_linked { "linked" } else { "" }}"
+    range = "{16 * depth}..{16 * depth + 4}"
+    if call.code is not :without_symbols { tables.add("function {range} f{depth}\n") }
+    if call.code is :sized { tables.add("frame {range} {shape}\n") }
+
+    keyword = if depth == calls.size - 1 { "stop" } else { "call" }
+    lines.add("{keyword} {real_address(depth, call)} frame {shape};")
+    sp -= 4 + size
+    if call.has_stale_address and call.locals > 0 { damage.add("write {sp} app+0x814;") }
+  }
+
+  for hole in holes { damage.add("omit $sp+{hole}..$sp+{hole + 1};") }
+  modules = "module codec c1 size 0x1000\nmodule app a1 size 0x1000\n{tables}"
+  made = samples.from_scenario(modules + samples.dump_text("d", lines + damage))
+  walk(made.dump, made.dump.failed_thread(), made.library)
+}
+
+// Starts with the innermost, as a walk does.
+fn real_addresses(calls: [RealCall]) -> List<Int> {
+  List.filled_by(calls.size, depth => real_address(depth, calls[depth])).reversed()
+}
+
+test "if every frame has a size or a link, the walk is exact" (drawn: RealCalls) {
+  calls =
+    drawn.map(call => RealCall { ..call, is_linked: call.is_linked or call.code is not :sized })
+  trace = walk_real(calls, [])
+  expect trace.is_complete
+  expect trace.calls.map(call => Int(call.frame.address)) == real_addresses(calls)
+
+  for index, callee in calls.reversed()[..calls.size - 1] {
+    caller = trace.calls[index + 1].frame
+    expect caller.found_by == if callee.code is :sized { :frame_size } else { :frame_link }
+    expect not caller.is_guess
+    expect callee.code is not :sized or trace.calls[index].gaps.is_empty()
+  }
+}
+
+test "a frame that isn't a guess is a real call, and none is skipped in silence" (
+  calls: RealCalls,
+  holes: List<Distance>,
+) {
+  real = real_addresses(calls)
+  trace = walk_real(calls, holes.first_items(each(0, 1, 3)))
+  var next = 0, may_skip = false
+  for call in trace.calls {
+    if call.frame.is_guess { return }
+
+    position = try real.find(call.frame.address)
+    expect position == next or (position > next and may_skip)
+    next = position + 1
+    may_skip = not call.gaps.is_empty()
+  }
+
+  expect not trace.is_complete or next == real.size or may_skip
+}
+
+test "with no links and no stale addresses, scanning finds every call" (drawn: RealCalls) {
+  calls = drawn.map(call => RealCall { ..call, is_linked: false, has_stale_address: false })
+  expect walk_real(calls, []).calls.map(call => Int(call.frame.address)) == real_addresses(calls)
+}
