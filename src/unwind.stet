@@ -1,4 +1,6 @@
 // Rebuilds a thread's call stack, from the innermost frame outward.
+must not panic
+
 import ./dump { Dump, Registers, Thread }
 import ./library { Library, Location }
 import ./machine { Boundary, Range, Word, word_size }
@@ -37,9 +39,36 @@ data Search { candidate: (Word, Word)?, first_missing: Word? }
 type Walker { dump: read Dump, library: read Library, stack: Range }
 
 pub fn walk(dump: Dump, thread: Thread, library: Library) -> Trace {
+  claim terminates
+  claim result.calls.size > 0 and result.calls[0].frame == innermost(thread.registers)
+  claim every i in 1..result.calls.size {
+    is_caller(dump, library, thread.stack, result.calls[i - 1].frame, result.calls[i].frame)
+  }
+
+  // Wherever a frame size leads to a call, that call is the next frame.
+  claim every i in 0..result.calls.size {
+    if size_leads_to_call(dump, library, thread.stack, result.calls[i].frame) {
+      i + 1 < result.calls.size and result.calls[i + 1].frame.found_by is :frame_size
+    }
+  }
+
+  // A guess is never passed off as a fact, or a fact as a guess.
+  claim every i in 0..result.calls.size {
+    result.calls[i].frame.is_guess == any j in 0..i + 1 { result.calls[j].frame.found_by is :scan }
+  }
+
+  claim if result.is_complete { dump.memory.word(thread.stack.end - 4) == 0 }
+
   walker = Walker { dump, library, stack: thread.stack }
   var calls = List<Call>(), frame = innermost(thread.registers)
   loop {
+    decreases thread.stack.end - walker.floor(frame)
+    invariant every i in 0..calls.size {
+      if size_leads_to_call(dump, library, thread.stack, calls[i].frame) {
+        (if i + 1 < calls.size { calls[i + 1].frame } else { frame }).found_by is :frame_size
+      }
+    }
+
     step = walker.step(frame)
     calls.push(Call { frame, gaps: step.gaps })
     match step.outcome {
@@ -48,6 +77,35 @@ pub fn walk(dump: Dump, thread: Thread, library: Library) -> Trace {
       :lost => return Trace { calls, is_complete: false }
     }
   }
+}
+
+// What it means for `caller` to have been found from `frame`, in the way that it says.
+spec fn is_caller(dump: Dump, library: Library, stack: Range, frame: Frame, caller: Frame) -> Bool {
+  slot = caller.sp - 4
+  shape = library.locate(dump.modules, frame.address)?.frame_shape()
+  stack.start <= slot < caller.sp <= stack.end
+    and (frame.sp > stack.end or frame.sp <= slot)
+    and dump.memory.word(slot) == caller.address + 4
+    and (any loaded in dump.modules.entries { loaded.range.has(caller.address) })
+    and caller.is_guess == (frame.is_guess or caller.found_by is :scan)
+    and match caller.found_by {
+      :registers => false
+      :frame_size => shape is some(known) and slot == frame.sp + known.size
+      :frame_link => frame.fp == slot - 4
+        or (shape is some(known)
+          and known.is_linked
+          and 4 <= frame.sp + known.size <= slot
+          and dump.memory.word(frame.sp + known.size - 4) == slot - 4)
+      :scan => true
+    }
+}
+
+spec fn size_leads_to_call(dump: Dump, library: Library, stack: Range, frame: Frame) -> Bool {
+  library.locate(dump.modules, frame.address)?.frame_shape() is some(shape)
+    and stack.start <= frame.sp + shape.size <= stack.end - 4
+    and dump.memory.word(frame.sp + shape.size) is some(value)
+    and value % 4 == 0
+    and any loaded in dump.modules.entries { loaded.range.has(value - 4) }
 }
 
 fn innermost(registers: Registers) -> Frame {
@@ -62,6 +120,15 @@ fn innermost(registers: Registers) -> Frame {
 
 // Finds the frame's caller by its size if it can, and otherwise falls back.
 fn Walker.step(self, frame: Frame) -> Step {
+  claim if result.outcome is :caller(caller) { is_caller(@dump, @library, @stack, frame, caller) }
+  claim if size_leads_to_call(@dump, @library, @stack, frame) {
+    result.outcome is :caller(caller) and caller.found_by is :frame_size
+  }
+
+  claim if result.outcome is :outermost {
+    @stack.end >= 4 and @dump.memory.word(@stack.end - 4) == 0
+  }
+
   // Code outside every module is usually a wild jump, which has saved no link. fp is then still its
   // caller's, and following it would skip the call that matters most.
   location = @locate(frame.address) else return @scan(frame, @floor(frame), frame.fp, [])
@@ -122,6 +189,8 @@ fn Search.after(self, gaps: [Gap]) -> List<Gap> {
 }
 
 fn Frame.called_from(self, call: Word, slot: Word, fp: Word?, found_by: Method) -> Outcome {
+  require slot + word_size <= machine.address_space_size
+
   is_guess = @is_guess or found_by is :scan
   :caller(Frame { address: call, sp: slot + word_size, fp, found_by, is_guess })
 }
@@ -134,8 +203,21 @@ fn Walker.floor(self, frame: Frame) -> Boundary {
 
 // Looks through the aligned words from `start` up to `end` for the first plausible return address.
 fn Walker.search(self, start: Boundary, end: Boundary) -> Search {
+  claim terminates
+  claim if result.candidate is some((slot, call)) {
+    start <= slot <= end - 4 and @dump.memory.word(slot) == call + 4 and @is_plausible(call + 4)
+  }
+
+  claim every at in start..(result.candidate?.0 else end - 3) {
+    @is_rightly_passed(at, result.first_missing)
+  }
+
   var slot: Int = start.round_up(word_size), first_missing: Word? = none
   while slot <= end - word_size {
+    invariant slot % 4 == 0 and slot >= start
+    invariant if first_missing is some(missing) { missing < slot }
+    invariant every at in start..slot { @is_rightly_passed(at, first_missing) }
+
     if @dump.memory.word(slot) is some(value) {
       if @is_plausible(value) {
         return Search { candidate: (slot, value - word_size), first_missing }
@@ -152,6 +234,17 @@ fn Walker.search(self, start: Boundary, end: Boundary) -> Search {
   }
 
   Search { candidate: none, first_missing }
+}
+
+// A search passes nothing that's plausible, and no hole unless it reports that one or an earlier
+// one.
+spec fn Walker.is_rightly_passed(self, slot: Int, first_missing: Word?) -> Bool {
+  if slot % 4 != 0 or not 0 <= slot < machine.address_space_size { return true }
+
+  match @dump.memory.word(slot) {
+    some(value) => not @is_plausible(value)
+    none => first_missing is some(missing) and missing <= slot
+  }
 }
 
 // A plausible return address comes right after an instruction in a module. If that module has
