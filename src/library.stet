@@ -61,9 +61,7 @@ pub fn Library.locate(self, modules: RangeMap<Module>, address: Int) -> Location
 
 pub fn Location.has_symbols(self) -> Bool { @symbols is not none }
 
-pub fn Location.function(self) -> read range_map.Entry<Text>? {
-  (try @symbols).functions.at(@offset)
-}
+pub fn Location.function(self) -> read Text? { (try @symbols).functions.at(@offset)?.value }
 
 pub fn Location.line(self) -> SourceLine? { (try @symbols).lines.at(@offset)?.value }
 

@@ -24,7 +24,7 @@ test "an address is looked up by its offset in the module" {
 
   modules = app_loaded()
   location = try library.locate(modules, 0x1014)
-  expect location.offset == 0x14 and location.function()?.value == "main"
+  expect location.offset == 0x14 and location.function() == "main"
   expect location.line()?.number == 3 and location.frame_shape()?.size == 8
   expect (try library.locate(modules, 0x1020)).function() is none
   expect library.locate(modules, each(0xfff, 0x1100)) is none

@@ -29,6 +29,8 @@ pub fn Range.size(self) -> Int { @end - @start }
 
 pub fn is_aligned(address: Int) -> Bool { address % word_size == 0 }
 
+pub fn word_text(word: Word) -> Text { "0x{word.hex(8)}" }
+
 expect Range.between(4, 4) is none
 expect Range.between(0, address_space_size + 1) is none
 expect Range.between(0, address_space_size)?.size() == address_space_size

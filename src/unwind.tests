@@ -8,7 +8,7 @@ fn walked(lines: Str) -> Text {
   var parts = List<Text>()
   for call in trace.calls {
     location = made.library.locate(made.dump.modules, call.frame.address)
-    name: Text = location?.function()?.value else call.frame.address.hex(1)
+    name: Text = location?.function() else call.frame.address.hex(1)
     mark = if call.frame.is_guess { "?" } else { "" }
     parts.push("{name} {call.frame.found_by.name}{mark}")
     parts.extend(call.gaps.map(gap_text))

@@ -1,0 +1,91 @@
+// Describes one dump: why it failed, its modules, and each thread's calls. Names from the files
+// appear as they are, so a line has to be made safe before it goes to a terminal.
+import ./dump { Dump, Module, Registers }
+import ./library { Library }
+import ./machine { word_text }
+import ./place
+import ./unwind { Frame, Gap, Method, Trace }
+
+pub fn lines(name: Str, dump: Dump, library: Library) -> List<Text> {
+  var out: List<Text> = ["{name}: {dump.reason}, in thread {dump.failed_thread().id}"]
+  if not dump.modules.entries.is_empty() { out.extend(["", "Modules"]) }
+  for loaded in dump.modules.entries {
+    out.push("  {word_text(loaded.range.start)}  {module_text(loaded.value, library)}")
+  }
+
+  // The thread that failed comes first, since it's the one that the reader is looking for.
+  out.append(thread_lines(dump, library, dump.failed_index))
+  for index in 0..dump.threads.size {
+    if index != dump.failed_index { out.append(thread_lines(dump, library, index)) }
+  }
+
+  out
+}
+
+fn module_text(module: Module, library: Library) -> Text {
+  title = "{module.name}, build {module.build}"
+  if library.has(module.build) { return "{title}: symbols match" }
+
+  others = library.builds_of(module.name).map(build => "{build}")
+  if others.is_empty() { return "{title}: no symbols" }
+
+  "{title}: no symbols (ignored those for build {others.join(", ")})"
+}
+
+fn thread_lines(dump: Dump, library: Library, index: Size) -> List<Text> {
+  thread = dump.threads[index]
+  title = if index == dump.failed_index {
+    "Thread {thread.id} (failed)"
+  } else {
+    "Thread {thread.id}"
+  }
+
+  var out: List<Text> = ["", title, "  {registers_text(thread.registers)}"]
+
+  trace = unwind.walk(dump, thread, library)
+  for number, call in trace.calls {
+    out.push(frame_line(number, call.frame, "{place.of(dump, library, call.frame.address)}"))
+    for gap in call.gaps {
+      out.push("       calls may be missing: {gap_text(gap, dump, library)}")
+    }
+  }
+
+  out.push(if trace.is_complete { "  end of the stack" } else { "  no caller could be found" })
+  out
+}
+
+fn registers_text(registers: Registers) -> Text {
+  var text =
+    "pc={word_text(registers.pc)} sp={word_text(registers.sp)} fp={word_text(registers.fp)}"
+  for number, value in registers.general { text.add(" r{number}={word_text(value)}") }
+  text
+}
+
+// The method comes before any name, so that a name can't hide it or pass for it.
+fn frame_line(number: Int, frame: Frame, place_text: Str) -> Text {
+  label = "#{number}".pad_end(4)
+  "  {label} {word_text(frame.address)}  {method_column(frame.found_by, frame.is_guess)}  {place_text}"
+}
+
+table method_column(method: Method, is_guess: Bool) -> Str {
+  :registers  | _     => "registers         "
+  :frame_size | false => "frame size        "
+  :frame_size | true  => "frame size (guess)"
+  :frame_link | false => "frame link        "
+  :frame_link | true  => "frame link (guess)"
+  :scan       | _     => "scan (guess)      "
+}
+
+claim every method: Method, is_guess: Bool {
+  method_column(method, is_guess).contains("(guess)")
+    == (method is :scan or (is_guess and method is not :registers))
+}
+
+fn gap_text(gap: Gap, dump: Dump, library: Library) -> Text {
+  match gap {
+    :outside_stack => "the frame size leads out of the stack"
+    :missing_memory(address) => "the dump lacks the stack word at {word_text(address)}"
+    :not_code(slot, value) => "{word_text(value)}, at {word_text(slot)}, isn't a return address"
+    :passed_over(call) => "the link passes what may be {place.of(dump, library, call)} (guess)"
+  }
+}

@@ -1,0 +1,70 @@
+import ./samples
+
+test "each method and each kind of gap is spelled out" {
+  made = samples.sample("""
+    call app+0x110; call app+0x210; call codec+0x20 frame 4; call app+0x210
+    call app+0x210; call app+0x510; call codec+0x10 frame 4 linked; stop app+0x510
+    register r2 0xbeef; write $sp+36 0x41414141; omit $sp+80..$sp+84; write $sp+52 1
+    """)
+
+  expect lines("d.dump", made.dump, made.library).join("\n") == """
+    d.dump: bad read, in thread 1
+
+    Modules
+      0x00010000  app, build a1: symbols match
+      0x00020000  codec, build c1: no symbols
+
+    Thread 1 (failed)
+      pc=0x00010510 sp=0x00008f88 fp=0x00008f98 r0=0x00000000 r1=0x00000000 r2=0x0000beef r3=0x00000000
+      #0   0x00010510  registers           copy at copy.c:50 in app
+      #1   0x00020010  frame size          codec+0x10
+      #2   0x00010510  frame link          copy at copy.c:50 in app
+           calls may be missing: 0x41414141, at 0x00008fac, isn't a return address
+      #3   0x00010210  scan (guess)        load at load.c:20 in app
+      #4   0x00020020  frame size (guess)  codec+0x20
+           calls may be missing: the dump lacks the stack word at 0x00008fd8
+           calls may be missing: the link passes what may be load at load.c:20 in app (guess)
+      #5   0x00010110  frame link (guess)  main at main.c:10 in app
+      end of the stack
+    """
+
+  overflowed = samples.sample("stop app+0x510 frame 4")
+  expect lines("d.dump", overflowed.dump, overflowed.library).last_items(2) == [
+    "       calls may be missing: the frame size leads out of the stack",
+    "  no caller could be found",
+  ]
+}
+
+test "the failed thread comes first, and symbols for other builds are named" {
+  made = samples.from_scenario("""
+    module app a1 size 0x100
+    module app a2 size 0x100
+      function 0..0x100 wrong
+      frame 0..0x100 0
+    dump d
+      load app a1 at 0x1000
+      thread 4 stack 0..4
+        stop app+4 frame 0
+      thread 2 stack 4..8
+        stop app+8 frame 0
+        fault abort
+    """)
+
+  unused = "r0=0x00000000 r1=0x00000000 r2=0x00000000 r3=0x00000000"
+  expect lines("d.dump", made.dump, made.library).join("\n") == """
+    d.dump: abort, in thread 2
+
+    Modules
+      0x00001000  app, build a1: no symbols (ignored those for build a2)
+
+    Thread 2 (failed)
+      pc=0x00001008 sp=0x00000004 fp=0x00000000 {unused}
+      #0   0x00001008  registers           app+0x8
+      no caller could be found
+
+    Thread 4
+      pc=0x00001004 sp=0x00000000 fp=0x00000000 {unused}
+      #0   0x00001004  registers           app+0x4
+      no caller could be found
+    """
+}
