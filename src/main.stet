@@ -1,7 +1,10 @@
-// The command line, and all the reading and writing of files.
+// The command line, and the commands.
 import cli
 import io
+import printf
 import system
+import ./inputs { Inputs }
+import ./report
 import ./scenario/scenario
 
 // Rebuilds call stacks from crash dumps and symbol files.
@@ -9,13 +12,21 @@ data Options { command: Command }
 
 type Command =
   | make(scenario: cli.File, Destination)  // create the files that a text scenario describes
+  | show(dumps: Dumps, Lookup)             // print the calls of every thread
+
+type Dumps = List<cli.File> where it.size > 0
 
 data Destination {
   out: cli.File,  // the folder to write to, which is created if it's missing
 }
 
+data Lookup {
+  symbols: List<cli.File>,  // a symbol file, or a folder of .sym files
+}
+
 Options is cli.Cli { command as "COMMAND" }
 Destination is cli.Cli { out as "-o --out FOLDER" }
+Lookup is cli.Cli { symbols as "-s --symbols PATH" }
 
 // Ends the run.
 data Failure { message: Text }
@@ -24,7 +35,7 @@ const exit_ok: u8 = 0
 const exit_failed: u8 = 1
 
 // Nothing is written unless the whole scenario is valid.
-fn make(source: cli.File, out: cli.File) {
+fn make(source: cli.File, out: cli.File) -> u8 {
   text = io.read_text(source.path())
   files = scenario.parse(text).files() catch mistake {
     fail Failure { message: "{source.text()}: {mistake}" }
@@ -41,6 +52,25 @@ fn make(source: cli.File, out: cli.File) {
     io.save("{out.path()}/{file.name}", file.contents)
     Console.print("wrote {file.name}")
   }
+
+  exit_ok
+}
+
+fn show(files: [cli.File], lookup: Lookup) -> u8 {
+  var input = Inputs.with_symbols(lookup.symbols), is_first = true
+  for file in files {
+    dump = input.read_dump(file) else continue
+    if not is_first { Console.print("") }
+    is_first = false
+    print_lines(report.lines(file.text(), dump, input.library))
+  }
+
+  if input.has_skipped { exit_failed } else { exit_ok }
+}
+
+// A name in a dump or a symbol file mustn't be able to forge a line, or control the terminal.
+fn print_lines(lines: [Text]) {
+  for line in lines { Console.print(printf.replace_control_chars(line)) }
 }
 
 fn complain(message: Str) { io.print_error("crashdump: {system.unquoted_line(message)}") }
@@ -48,9 +78,8 @@ fn complain(message: Str) { io.print_error("crashdump: {system.unquoted_line(mes
 fn run(command: Command) -> u8 {
   match command {
     :make(source, destination) => make(source, destination.out)
+    :show(dumps, lookup) => show(dumps, lookup)
   }
-
-  exit_ok
 }
 
 fn main() -> u8 {
@@ -58,6 +87,8 @@ fn main() -> u8 {
   run(options.command) catch e {
     match e {
       Failure(failure) => complain(failure.message)
+      inputs.Disagreement(files) =>
+        complain("{files.first} and {files.second} disagree about build {files.build}")
       io.Error(error) => complain("{error.unquoted()}")
     }
 

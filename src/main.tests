@@ -1,5 +1,7 @@
 // These tests run the real main on a simulated machine.
 import server/scenarios { CommandResult, read_file, read_file_bytes, run_command, write_file }
+import ./dump { Dump }
+import ./samples
 import ./symbols
 
 const two_modules = """
@@ -19,8 +21,7 @@ test "make writes a symbol file for each module that has symbols" with scenarios
     write_file("in", two_modules)
     expect run_command("make in -o new/out") == CommandResult { stdout: "wrote app-a1.sym\n" }
 
-    file = read_file_bytes("new/out/app-a1.sym") else panic("it wasn't written")
-    expect symbols.decode(file).functions.at(8)?.value == "main"
+    expect symbols.decode(saved("new/out/app-a1.sym")).functions.at(8)?.value == "main"
   })
 }
 
@@ -43,6 +44,98 @@ test "make doesn't write over its scenario" with scenarios {
 
 test "a wrong command line exits with 2" with scenarios {
   with_tool(() => {
-    expect run_command(each("", "make in", "burn")).exit_code == 2
+    expect run_command(each("", "make in", "show", "burn")).exit_code == 2
+  })
+}
+
+// Starts with out/app-a1.sym and out/one.dump.
+fn with_sample(scene: fn()) {
+  with_tool(() => {
+    write_file("in", samples.modules + samples.dump_text("one", "call app+0x110; stop app+0x210"))
+    expect run_command("make in -o out").stdout == "wrote app-a1.sym\nwrote one.dump\n"
+    scene()
+  })
+}
+
+fn saved(path: Str) -> List<u8> { read_file_bytes(path) else panic("the file is missing") }
+
+const sample_report = """
+  out/one.dump: bad read, in thread 1
+
+  Modules
+    0x00010000  app, build a1: symbols match
+    0x00020000  codec, build c1: no symbols
+
+  Thread 1 (failed)
+    pc=0x00010210 sp=0x00008fe0 fp=0x00008fec r0=0x00000000 r1=0x00000000 r2=0x00000000 r3=0x00000000
+    #0   0x00010210  registers           load at load.c:20 in app
+    #1   0x00010110  frame size          main at main.c:10 in app
+    end of the stack
+
+  """
+
+test "show takes symbols from files and folders" with scenarios {
+  with_sample(() => {
+    sources = each("-s out", "--symbols out/app-a1.sym", "-s out/ -s out/app-a1.sym")
+    expect run_command("show out/one.dump {sources}") == CommandResult { stdout: sample_report }
+  })
+}
+
+test "a symbol file's name doesn't make it match" with scenarios {
+  with_sample(() => {
+    write_file("newer", samples.modules.replace("app a1", "app a2"))
+    expect run_command("make newer -o newer-out").exit_code == 0
+    write_file("out/app-a1.sym", saved("newer-out/app-a2.sym"))
+
+    shown = run_command("show out/one.dump -s out")
+    expect shown.exit_code == 0 and shown.stdout.contains("ignored those for build a2")
+    expect shown.stdout.replace(" (ignored those for build a2)", "")
+      == run_command("show out/one.dump").stdout
+  })
+}
+
+test "a dump that can't be read is skipped" with scenarios {
+  with_sample(() => {
+    write_file("cut.dump", saved("out/one.dump")[..40])
+    expect run_command("show absent out/one.dump cut.dump in out/one.dump -s out")
+      == CommandResult {
+        exit_code: 1,
+        stdout: "{sample_report}\n{sample_report}",
+        stderr: """
+          crashdump: skipped absent: no such file or folder
+          crashdump: skipped cut.dump: this crash dump is damaged or cut short
+          crashdump: skipped in: this isn't a crash dump
+
+          """,
+      }
+  })
+}
+
+test "a symbol file that can't be read is skipped, but a missing one stops the run" with scenarios {
+  with_sample(() => {
+    write_file("out/a.sym", "CSYM")
+    stderr = "crashdump: skipped out/a.sym: this symbol file is damaged or cut short\n"
+    expect run_command("show out/one.dump -s out")
+      == CommandResult { exit_code: 1, stdout: sample_report, stderr }
+    expect run_command("show out/one.dump -s typo") == failure("typo: no such file or folder")
+  })
+}
+
+test "symbol files that disagree about a build stop the run" with scenarios {
+  with_sample(() => {
+    write_file("other", samples.modules.replace("load.c", "other.c"))
+    expect run_command("make other -o other-out").exit_code == 0
+    expect run_command("show out/one.dump -s out -s other-out")
+      == failure("out/app-a1.sym and other-out/app-a1.sym disagree about build a1")
+  })
+}
+
+test "text in a dump can't forge a line" with scenarios {
+  with_sample(() => {
+    write_file(
+      "odd",
+      Dump { ..dump.decode(saved("out/one.dump")), reason: "a\nb\u{1b}[2J" }.encode(),
+    )
+    expect run_command("show odd").stdout.starts_with("odd: a\u{fffd}b\u{fffd}[2J, in thread 1\n")
   })
 }

@@ -1,0 +1,68 @@
+// Reads the dumps and symbol files that the command line names. One that can't be read is reported
+// and skipped, so that it doesn't hold up the rest.
+import cli
+import io
+import system
+import ./dump { Dump }
+import ./envelope
+import ./library { Library }
+import ./symbols { Build }
+
+pub type Inputs { pub readonly library: Library, pub readonly has_skipped: Bool = false }
+
+pub data Disagreement { build: Build, first: Text, second: Text }
+
+// Each of `sources` is a symbol file, or a folder whose .sym files are wanted.
+pub fn Inputs.with_symbols(sources: [cli.File]) -> Inputs {
+  var inputs = Inputs { library: Library.new() }, origins = Map<Build, Text>()
+  for source in sources {
+    for (name, path) in symbol_files(source) {
+      found = symbols.decode(io.read(path)) catch e {
+        inputs.skip(name, match e {
+          io.Error(error) => "{error.reason}"
+          envelope.Unreadable(reason) => "{reason}"
+        })
+
+        continue
+      }
+
+      build = found.build
+      first = copy origins.get_or_insert(build, name)
+      inputs.library.add(found) catch _ { fail Disagreement { build, first, second: name } }
+    }
+  }
+
+  inputs
+}
+
+fn symbol_files(source: cli.File) -> List<(Text, Path)> {
+  names = io.list_names(source.path()) catch io.Error { reason: :not_folder, .. } {
+    return [(source.text(), source.path())]
+  }
+
+  var files = List<(Text, Path)>()
+  for name in names {
+    if name.ends_with(".sym") {
+      files.push(("{source.text().trim_suffix("/")}/{name}", "{source.path()}/{name}"))
+    }
+  }
+
+  files
+}
+
+// Returns none if the file was skipped.
+pub fn Inputs.read_dump(edit self, file: cli.File) -> Dump? {
+  dump.decode(io.read(file.path())) catch e {
+    @skip(file.text(), match e {
+      io.Error(error) => "{error.reason}"
+      envelope.Unreadable(reason) => "{reason}"
+    })
+
+    return none
+  }
+}
+
+fn Inputs.skip(edit self, name: Str, reason: Str) {
+  io.print_error("crashdump: skipped {system.unquoted_line("{name}: {reason}")}")
+  @has_skipped = true
+}
