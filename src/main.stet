@@ -3,6 +3,7 @@ import cli
 import io
 import printf
 import system
+import ./groups
 import ./inputs { Inputs }
 import ./report
 import ./scenario/scenario
@@ -13,6 +14,7 @@ data Options { command: Command }
 type Command =
   | make(scenario: cli.File, Destination)  // create the files that a text scenario describes
   | show(dumps: Dumps, Lookup)             // print the calls of every thread
+  | group(dumps: Dumps, Lookup)            // list the dumps that failed in each place
 
 type Dumps = List<cli.File> where it.size > 0
 
@@ -68,6 +70,17 @@ fn show(files: [cli.File], lookup: Lookup) -> u8 {
   if input.has_skipped { exit_failed } else { exit_ok }
 }
 
+fn group(files: [cli.File], lookup: Lookup) -> u8 {
+  var input = Inputs.with_symbols(lookup.symbols), crashes = List<groups.Crash>()
+  for file in files {
+    dump = input.read_dump(file) else continue
+    crashes.push(groups.crash_of(file.text(), dump, input.library))
+  }
+
+  print_lines(groups.lines(groups.group(crashes)))
+  if input.has_skipped { exit_failed } else { exit_ok }
+}
+
 // A name in a dump or a symbol file mustn't be able to forge a line, or control the terminal.
 fn print_lines(lines: [Text]) {
   for line in lines { Console.print(printf.replace_control_chars(line)) }
@@ -79,6 +92,7 @@ fn run(command: Command) -> u8 {
   match command {
     :make(source, destination) => make(source, destination.out)
     :show(dumps, lookup) => show(dumps, lookup)
+    :group(dumps, lookup) => group(dumps, lookup)
   }
 }
 

@@ -139,3 +139,13 @@ test "text in a dump can't forge a line" with scenarios {
     expect run_command("show odd").stdout.starts_with("odd: a\u{fffd}b\u{fffd}[2J, in thread 1\n")
   })
 }
+
+test "group lists the dumps that it could read" with scenarios {
+  with_sample(() => {
+    write_file("two.dump", saved("out/one.dump"))
+    stdout = "2 dumps: load at load.c:20 in app\n  out/one.dump: bad read\n  two.dump: bad read\n"
+    expect run_command("group out/one.dump two.dump -s out") == CommandResult { stdout }
+    expect run_command("group out/one.dump in two.dump -s out")
+      == CommandResult { ..failure("skipped in: this isn't a crash dump"), stdout }
+  })
+}

@@ -1,0 +1,70 @@
+// Groups dumps by the place where they failed.
+import ./dump { Dump }
+import ./library { Library }
+import ./place { Place }
+import ./unwind
+
+// An address outside every module says little, since all calls to a null pointer have the same one.
+// So such a site also has its caller, which can only be found by a scan.
+pub data Site { place: Place, guessed_caller: Place? }
+
+// All that's kept of a dump, so that many can be grouped without being in memory together.
+pub data Crash { name: Text, reason: Text, site: Site }
+
+pub data Group { site: Site, crashes: List<Crash> }
+
+pub fn crash_of(name: Str, dump: Dump, library: Library) -> Crash {
+  claim result.site.place == place.of(dump, library, dump.failed_thread().registers.pc)
+  claim result.site.place is :outside(_) or result.site.guessed_caller is none
+
+  thread = dump.failed_thread()
+  var site = Site { place: place.of(dump, library, thread.registers.pc), guessed_caller: none }
+  if site.place is :outside(_) and unwind.walk(dump, thread, library).calls.get(1) is some(caller) {
+    site.guessed_caller = place.of(dump, library, caller.frame.address)
+  }
+
+  Crash { name, reason: dump.reason, site }
+}
+
+// The largest group comes first. Otherwise groups and their crashes stay in the order given.
+pub fn group(crashes: [Crash]) -> List<Group> {
+  claim every crash in crashes {
+    any each in result { each.site == crash.site }
+  }
+
+  claim every each in result {
+    each.crashes == crashes.filter(crash => crash.site == each.site)
+  }
+
+  claim every i in 0..result.size {
+    every j in 0..i { result[i].site != result[j].site }
+  }
+
+  var groups = crashes
+    .group_by(crash => crash.site)
+    .map((site, members) => { Group { site, crashes: members } })
+
+  groups.sort_by(each => -each.crashes.size)
+  groups
+}
+
+// As in a report, a line has to be made safe before it goes to a terminal.
+pub fn lines(groups: [Group]) -> List<Text> {
+  var out = List<Text>()
+  for each in groups {
+    if not out.is_empty() { out.push("") }
+    out.push("{each.crashes.size.with_noun("dump", "dumps")}: {place_text(each.site.place)}")
+    if each.site.guessed_caller is some(caller) {
+      out.push("  caller, by scan (guess): {place_text(caller)}")
+    }
+
+    for crash in each.crashes { out.push("  {crash.name}: {crash.reason}") }
+  }
+
+  out
+}
+
+// An offset only means something in one build, and two groups may differ in nothing else.
+fn place_text(at: Place) -> Text {
+  if at is :code(module, _, _) { "{at}, build {module.build}" } else { "{at}" }
+}
