@@ -61,8 +61,20 @@ pub fn Library.locate(self, modules: RangeMap<Module>, address: Int) -> Location
 
 pub fn Location.has_symbols(self) -> Bool { @symbols is not none }
 
-pub fn Location.function(self) -> read Text? { (try @symbols).functions.at(@offset)?.value }
+pub fn Location.function(self) -> read Text? {
+  claim if @symbols is some(own) { own.functions.gives(@offset, result) } else { result is none }
 
-pub fn Location.line(self) -> SourceLine? { (try @symbols).lines.at(@offset)?.value }
+  (try @symbols).functions.at(@offset)?.value
+}
 
-pub fn Location.frame_shape(self) -> FrameShape? { (try @symbols).frames.at(@offset)?.value }
+pub fn Location.line(self) -> SourceLine? {
+  claim if @symbols is some(own) { own.lines.gives(@offset, result) } else { result is none }
+
+  (try @symbols).lines.at(@offset)?.value
+}
+
+pub fn Location.frame_shape(self) -> FrameShape? {
+  claim if @symbols is some(own) { own.frames.gives(@offset, result) } else { result is none }
+
+  (try @symbols).frames.at(@offset)?.value
+}

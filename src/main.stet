@@ -1,4 +1,6 @@
 // The command line, and the commands.
+must only panic explicitly
+
 import cli
 import io
 import printf
@@ -59,6 +61,8 @@ fn make(source: cli.File, out: cli.File) -> u8 {
 }
 
 fn show(files: [cli.File], lookup: Lookup) -> u8 {
+  claim never panics
+
   var input = Inputs.with_symbols(lookup.symbols), is_first = true
   for file in files {
     dump = input.read_dump(file) else continue
@@ -71,6 +75,8 @@ fn show(files: [cli.File], lookup: Lookup) -> u8 {
 }
 
 fn group(files: [cli.File], lookup: Lookup) -> u8 {
+  claim never panics
+
   var input = Inputs.with_symbols(lookup.symbols), crashes = List<groups.Crash>()
   for file in files {
     dump = input.read_dump(file) else continue

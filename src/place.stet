@@ -10,11 +10,32 @@ pub type Place =
   | outside(Word)                                        // in no module
 
 pub fn of(dump: Dump, library: Library, address: Word) -> Place {
+  // Nothing is named without symbols for the module's own build.
+  claim every loaded in dump.modules.entries {
+    if loaded.range.has(address) and not library.has(loaded.value.build) {
+      result == :code(loaded.value, none, address - loaded.range.start)
+    }
+  }
+
   location = library.locate(dump.modules, address) else return :outside(address)
   if location.line() is some(line) {
     :source(location.module.name, location.function(), line)
   } else {
     :code(location.module, location.function(), location.offset)
+  }
+}
+
+// One instruction of one module is one place, wherever the module was loaded. Modules with
+// different names never share a place.
+pub proof fn places_agree(library: Library, a: Dump, in_a: Word, b: Dump, in_b: Word) {
+  claim every x in a.modules.entries {
+    every y in b.modules.entries {
+      if x.range.has(in_a) and y.range.has(in_b) {
+        is_same = of(a, library, in_a) == of(b, library, in_b)
+        (is_same or x.value != y.value or in_a - x.range.start != in_b - y.range.start)
+          and (not is_same or x.value.name == y.value.name)
+      }
+    }
   }
 }
 

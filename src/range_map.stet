@@ -47,6 +47,17 @@ pub fn RangeMap.at<T>(self, address: Int) -> read Entry<T>? {
   if found.range.has(address) { found } else { none }
 }
 
+// Whether `answer` is the value whose range has this address, or is none because there's no such
+// range.
+pub spec fn RangeMap.gives<T: Equal>(self, address: Int, answer: T?) -> Bool {
+  match answer {
+    some(value) => any entry in @entries {
+      entry.range.start <= address < entry.range.end and entry.value == value
+    }
+    none => every entry in @entries { not entry.range.start <= address < entry.range.end }
+  }
+}
+
 pub fn RangeMap.map<T, U>(self, convert: fn(T) -> U) -> RangeMap<U> {
   RangeMap {
     entries: @entries.map(entry => Entry { range: entry.range, value: convert(entry.value) }),

@@ -57,7 +57,12 @@ pub fn parse(section: Section) -> Definition {
   }
 }
 
-pub fn read_build(edit line: Statement) -> Build { Build { id: line.hex("a build identifier") } }
+pub fn read_build(edit line: Statement) -> Build {
+  id = line.hex("a build identifier")
+  if id.is_empty() { panic("a word has at least one digit") }
+
+  Build { id }
+}
 
 // SIZE [linked]
 pub fn read_shape(edit line: Statement) -> FrameShape {

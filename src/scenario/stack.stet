@@ -1,6 +1,7 @@
 // Lays out a thread's stack as the machine would have, one call at a time.
-import /src/machine { Range, Word, word_size }
+import /src/machine { Boundary, Range, Word, word_size }
 import /src/memory { Piece }
+import /src/range_map { Entry }
 import /src/symbols { FrameShape }
 
 // What a frame's local variables hold. It's odd, so it can't be taken for a return address.
@@ -8,10 +9,16 @@ const filler: u32 = 0xa5a5_a5a5
 
 // `words` is in the order that they were pushed, so the first has the highest address.
 pub type Stack { range: Range, words: List<u32> = [], pub readonly fp: Word = 0 }
+  claim machine.is_aligned(@range.end)
+  claim @words.size * word_size <= @range.size()
 
-pub fn Stack.new(range: Range) -> Stack { Stack { range } }
+pub fn Stack.new(range: Range) -> Stack {
+  require machine.is_aligned(range.end)
 
-pub fn Stack.sp(self) -> Int { @range.end - @words.size * word_size }
+  Stack { range }
+}
+
+pub fn Stack.sp(self) -> Boundary { @range.end - @words.size * word_size }
 
 // Pushes a return address and then a frame. Returns false if they don't fit.
 pub fn Stack.enter(edit self, return_address: Word, shape: FrameShape) -> Bool {
@@ -42,19 +49,21 @@ pub fn Stack.pieces(self, omitted: [Range]) -> List<Piece> {
   for word in reverse @words { bytes.put_le32(word) }
 
   sp = @sp()
-  kept_ranges(sp, @range.end, omitted).map(((start, end)) => {
-    memory.piece_at(start, copy bytes[start - sp..end - sp]) else panic("a kept range isn't empty")
+  kept_ranges(sp, @range.end, omitted).map(range => {
+    Entry { range, value: copy bytes[range.start - sp..range.end - sp] }
   })
 }
 
 // The omitted ranges may overlap, and reach outside `start..end`.
-fn kept_ranges(start: Int, end: Int, omitted: [Range]) -> List<(Int, Int)> {
-  var kept = List<(Int, Int)>(), next = start
+fn kept_ranges(start: Boundary, end: Boundary, omitted: [Range]) -> List<Range> {
+  claim every range in result { start <= range.start and range.end <= end }
+
+  var kept = List<Range>(), next = start
   for hole in omitted.sorted_by(range => range.start) {
-    if next < min(hole.start, end) { kept.push((next, min(hole.start, end))) }
+    if Range.between(next, min(hole.start, end)) is some(range) { kept.push(range) }
     next = max(next, hole.end)
   }
 
-  if next < end { kept.push((next, end)) }
+  if Range.between(next, end) is some(range) { kept.push(range) }
   kept
 }

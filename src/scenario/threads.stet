@@ -25,7 +25,7 @@ pub fn parse(section: Section, process: Process) -> Captured {
 
   var stack = Stack.new(range)
   pc = run_calls(edit stack, section.body[..stop_index + 1], process)
-  sp = stack.sp()
+  sp = Word.of(stack.sp()) else panic("the stop has pushed a return address")
 
   var registers = Registers { pc, sp, fp: stack.fp, general: [0; dump.general_register_count] }
   var omitted = List<Range>(), faults = List<Text>()
