@@ -1,0 +1,12 @@
+#!/bin/sh
+# Runs README.md's example through the built program, $PROGRAM, and compares all that it prints.
+set -eu
+here=$(dirname "$0")
+
+{
+  "$PROGRAM" make "$here/../examples/viewer.txt" --out demo
+  "$PROGRAM" show demo/*.dump --symbols demo
+  "$PROGRAM" group demo/*.dump --symbols demo
+} > printed
+
+diff "$here/example.expected" printed

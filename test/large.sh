@@ -1,0 +1,37 @@
+#!/bin/sh
+# Runs a deep stack, a long scan, a huge hole and many dumps through the built program, $PROGRAM.
+set -eu
+
+awk 'BEGIN {
+  count = 200000
+  print "module app 01 size " count * 16
+  for (i = 0; i < count; i++) {
+    range = i * 16 ".." (i + 1) * 16
+    print "function " range " f" i "\nline " range " a.c:" i + 1 "\nframe " range " 8"
+  }
+
+  opening = "\nload app 01 at 0\nthread 1 stack 0x10000000..0x100000000"
+  print "dump deep" opening
+  for (i = 0; i < count - 1; i++) print "call app+" i * 16
+  print "stop app+" i * 16 "\nfault overflow"
+
+  print "dump wide" opening "\ncall app+16\nstop 0xf00000 frame 0x4000000\nfault bad jump"
+  print "dump hole" opening "\ncall app+16\nstop 0xf00000 frame 0\nregister sp 0\nfault bad jump"
+  for (i = 0; i < 500; i++) print "dump many" i opening "\nstop app+" i % 50 * 16 "\nfault bad read"
+}' > scenario
+"$PROGRAM" make scenario --out made > /dev/null
+
+"$PROGRAM" show made/deep.dump --symbols made > deep
+test "$(grep -c ' frame size  ' deep)" = 199999
+test "$(tail -n 1 deep)" = '  end of the stack'
+"$PROGRAM" show made/deep.dump > scanned
+test "$(grep -c ' scan (guess) ' scanned)" = 199999
+
+for name in wide hole; do
+  "$PROGRAM" show made/$name.dump --symbols made > $name
+  grep -q '#1 .* scan (guess) .* f1 at a.c:2 in app' $name
+done
+grep -q 'the dump lacks the stack word at 0x10000000' hole
+
+"$PROGRAM" group made/many*.dump --symbols made > groups
+test "$(grep -c '^10 dumps: ' groups)" = 50
