@@ -15,3 +15,22 @@
 4. If the symbols and the stack are all there, I get exactly the calls that were made.
 5. No dump or symbol file, however damaged, crashes the reader or keeps it walking forever.
 6. Two dumps share a group exactly when they failed in the same place, and no dump is left out.
+
+## Other rules
+- Symbols match by build identifier alone, whatever the file or the module is called.
+- A dump or symbol file that can't be read is reported and skipped, and the run exits with 1. A
+  `--symbols` path that doesn't exist stops the run, and so do two files that disagree about a build.
+- A `--symbols` folder's subfolders aren't searched, and a link that leads out of it isn't followed.
+- A return address has to be a multiple of 4, and come right after an instruction in a module. For
+  a scan, that instruction also has to be in a function if the module has symbols.
+- A link is trusted only if it's aligned, is in the stack at or above sp, and holds zero or a higher
+  address in the stack. It's never used for code outside every module, which is scanned from.
+- If sp is outside the thread's stack, links and scans may use the whole stack.
+- A scan crosses missing memory and says so. It stops only at the top of the thread's stack.
+- `show` prints the failed thread first. `group` prints the largest group first, and otherwise keeps
+  the order of the command line.
+- Control characters in names and reasons are printed as U+FFFD.
+- `make` writes nothing if the scenario has a mistake. It replaces files of the same names, each one
+  atomically, but never the scenario itself.
+- A module's or a dump's name in a scenario has only letters, digits, `_`, `-` and `.`, and doesn't
+  start with `.`.
