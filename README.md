@@ -92,14 +92,15 @@ Proved, for every dump and set of symbols:
 - A frame is a guess exactly when it or an earlier one was scanned, and the label for a scan says
   `(guess)`.
 - A walk always ends, and `show` and `group` never panic, though they can run out of memory.
-- Each dump that was read is in exactly one group, with all the others that have its place and no
-  more. One instruction of a module is one place, wherever the module was loaded.
+- Grouping puts each dump that it's given in exactly one group, with all the others that have its
+  place and no more. One instruction of a module is one place, wherever the module was loaded.
 
 Only tested:
 
 - That a walk gives the calls that were really made, and says so wherever a frame that isn't a guess
   skips one. Generated call chains, with stale addresses and holes, are compared with their walks.
 - When a link is trusted, and what a scan counts as plausible.
-- Scenarios, writing and reading back the files, finding symbol files, and the printed text.
+- That different lines and offsets are different places, and which caller is guessed for a group.
+- Scenarios, writing and reading back the files, finding them, and the printed text.
 
 A file's checksum, and its rules such as that ranges don't overlap, are checked whenever it's read.

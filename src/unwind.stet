@@ -90,14 +90,22 @@ spec fn is_caller(dump: Dump, library: Library, stack: Range, frame: Frame, call
     and caller.is_guess == (frame.is_guess or caller.found_by is :scan)
     and match caller.found_by {
       :registers => false
-      :frame_size => shape is some(known) and slot == frame.sp + known.size
-      :frame_link => frame.fp == slot - 4
-        or (shape is some(known)
-          and known.is_linked
-          and 4 <= frame.sp + known.size <= slot
-          and dump.memory.word(frame.sp + known.size - 4) == slot - 4)
+      :frame_size => shape is some(known)
+        and slot == frame.sp + known.size
+        and caller.fp == fp_above(dump, frame, known)
+      :frame_link => slot >= 4
+        and caller.fp == dump.memory.word(slot - 4)
+        and (frame.fp == slot - 4
+          or (shape is some(known) and fp_above(dump, frame, known) == slot - 4))
       :scan => true
     }
+}
+
+// A linked frame has its caller's fp in its top word, and any other frame leaves fp alone.
+spec fn fp_above(dump: Dump, frame: Frame, shape: FrameShape) -> Word? {
+  top_word = frame.sp + shape.size - 4
+  if not shape.is_linked { return frame.fp }
+  if 0 <= top_word < machine.address_space_size { dump.memory.word(top_word) } else { none }
 }
 
 spec fn size_leads_to_call(dump: Dump, library: Library, stack: Range, frame: Frame) -> Bool {
