@@ -64,7 +64,8 @@ fn registers_text(registers: Registers) -> Text {
 // The method comes before any name, so that a name can't hide it or pass for it.
 fn frame_line(number: Int, frame: Frame, place_text: Str) -> Text {
   label = "#{number}".pad_end(4)
-  "  {label} {word_text(frame.address)}  {method_column(frame.found_by, frame.is_guess)}  {place_text}"
+  method = method_column(frame.found_by, frame.is_guess)
+  "  {label} {word_text(frame.address)}  {method}  {place_text}"
 }
 
 table method_column(method: Method, is_guess: Bool) -> Str {
