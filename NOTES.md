@@ -25,6 +25,8 @@
   a scan, that instruction also has to be in a function if the module has symbols.
 - A link is trusted only if it's aligned, is in the stack at or above sp, and holds zero or a higher
   address in the stack. It's never used for code outside every module, which is scanned from.
+- A link that leads past possible return addresses names the first that a scan would take, and the
+  first before that which is in no function.
 - If sp is outside the thread's stack, links and scans may use the whole stack.
 - A scan crosses missing memory and says so. It stops only at the top of the thread's stack.
 - `show` prints the failed thread first. `group` prints the largest group first, and otherwise keeps

@@ -68,3 +68,27 @@ test "the failed thread comes first, and symbols for other builds are named" {
       no caller could be found
     """
 }
+
+test "a skipped call that no function covers is named by its offset" {
+  made = samples.from_scenario("""
+    module app a1 size 0x1000
+      function 0x100..0x200 main
+      frame 0x100..0x200 8 linked
+    module codec c1 size 0x100
+    dump d
+      load app a1 at 0x10000
+      load codec c1 at 0x20000
+      thread 1 stack 0x8000..0x9000
+        call app+0x110
+        call app+0x310 frame 8 linked
+        stop codec+0x10 frame 8
+        fault bad read
+    """)
+
+  expect lines("d.dump", made.dump, made.library).last_items(4) == [
+    "  #0   0x00020010  registers           codec+0x10",
+    "       calls may be missing: the link passes what may be app+0x310 (guess)",
+    "  #1   0x00010110  frame link          main in app+0x110",
+    "  end of the stack",
+  ]
+}

@@ -18,7 +18,7 @@ pub type Gap =
   | outside_stack  // the frame size leads out of the thread's stack
   | missing_memory(Word)  // a return address may be here, but the dump doesn't have it
   | not_code(slot: Word, value: Word)  // what should be the return address isn't one
-  | passed_over(Word)  // a frame link led past a plausible return address for this call
+  | passed_over(Word)  // a frame link led past a possible return address for this call
 
 // A frame, and the trouble that there was in finding its caller.
 pub data Call { frame: Frame, gaps: List<Gap> }
@@ -33,8 +33,9 @@ data Step { outcome: Outcome, gaps: List<Gap> = [] }
 type Slot = call_at(Word) | outermost | unusable(Gap)
 
 // `candidate` is a slot and the call that it would return from. `first_missing` is the first word
-// on the way there that the dump doesn't hold.
-data Search { candidate: (Word, Word)?, first_missing: Word? }
+// on the way there that the dump doesn't hold. `first_unlikely` is the first call that was passed
+// only because no function covers it.
+data Search { candidate: (Word, Word)?, first_missing: Word?, first_unlikely: Word? }
 
 type Walker { dump: read Dump, library: read Library, stack: Range }
 
@@ -176,9 +177,11 @@ fn Walker.follow_link(self, frame: Frame, floor: Boundary, fp: Word?, gaps: [Gap
     :unusable(_) => return none
   }
 
-  // A function that saves no link leaves fp alone, so this link may belong to an older frame.
+  // A function that saves no link leaves fp alone, so this link may belong to an older frame. The
+  // frame that it leads to won't be marked as a guess, so even an unlikely call is reported.
   skipped = @search(floor, link)
   var all_gaps = skipped.after(gaps)
+  if skipped.first_unlikely is some(call) { all_gaps.push(:passed_over(call)) }
   if skipped.candidate is some((_, call)) { all_gaps.push(:passed_over(call)) }
   Step { outcome, gaps: all_gaps }
 }
@@ -220,15 +223,21 @@ fn Walker.search(self, start: Boundary, end: Boundary) -> Search {
     @is_rightly_passed(at, result.first_missing)
   }
 
-  var slot: Int = start.round_up(word_size), first_missing: Word? = none
+  var slot: Int = start.round_up(word_size)
+  var first_missing: Word? = none, first_unlikely: Word? = none
   while slot <= end - word_size {
     invariant slot % 4 == 0 and slot >= start
     invariant if first_missing is some(missing) { missing < slot }
     invariant every at in start..slot { @is_rightly_passed(at, first_missing) }
 
     if @dump.memory.word(slot) is some(value) {
-      if @is_plausible(value) {
-        return Search { candidate: (slot, value - word_size), first_missing }
+      call = value - word_size
+      if machine.is_aligned(call) and @locate(call) is some(location) {
+        if not location.has_symbols() or location.function() is not none {
+          return Search { candidate: (slot, call), first_missing, first_unlikely }
+        }
+
+        first_unlikely = first_unlikely else call
       }
 
       slot += word_size
@@ -241,7 +250,7 @@ fn Walker.search(self, start: Boundary, end: Boundary) -> Search {
     }
   }
 
-  Search { candidate: none, first_missing }
+  Search { candidate: none, first_missing, first_unlikely }
 }
 
 // A search passes nothing that's plausible, and no hole unless it reports that one or an earlier
@@ -257,7 +266,7 @@ spec fn Walker.is_rightly_passed(self, slot: Int, first_missing: Word?) -> Bool 
 
 // A plausible return address comes right after an instruction in a module. If that module has
 // symbols, the instruction also has to be in a function.
-fn Walker.is_plausible(self, value: Word) -> Bool {
+spec fn Walker.is_plausible(self, value: Word) -> Bool {
   machine.is_aligned(value)
     and @locate(value - word_size) is some(location)
     and (not location.has_symbols() or location.function() is not none)

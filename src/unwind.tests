@@ -120,6 +120,17 @@ test "a link that skips a call says so" {
     == "20010 registers, (past 10210), main frame_link, end"
 }
 
+test "a link that skips a call in no function says so" {
+  calls = "call app+0x710 frame 8 linked; stop codec+0x10 frame 8"
+  expect walked("call app+0x110; {calls}") == "20010 registers, (past 10710), main frame_link, end"
+  expect walked(calls) == "20010 registers, (past 10710), end"
+}
+
+test "an address in no function doesn't hide a likelier call that a link skips" {
+  expect walked("call app+0x110; call app+0x210; stop codec+0x10 frame 8; write $sp+0 app+0x714")
+    == "20010 registers, (past 10710), (past 10210), main frame_link, end"
+}
+
 test "a link that crosses missing memory says so" {
   expect walked("call app+0x110; call app+0x210; stop codec+0x10 frame 8; omit $sp+8..$sp+12")
     == "20010 registers, (missing 8fdc), main frame_link, end"
@@ -155,7 +166,7 @@ test "a link still works when sp is garbage" {
 
 // The tests below compare a walk with the calls that were really made.
 
-type Code = sized | sized_at_run_time | without_symbols
+type Code = sized | sized_at_run_time | in_no_function | without_symbols
 type LocalCount = Int where 0 <= it <= 4
 type Distance = Int where 0 <= it <= 120
 
@@ -175,7 +186,7 @@ fn walk_real(calls: [RealCall], holes: [Distance]) -> Trace {
     size = 4 * call.locals + if call.is_linked { 4 } else { 0 }
     shape = "{size} {if call.is_linked { "linked" } else { "" }}"
     range = "{16 * depth}..{16 * depth + 4}"
-    if call.code is not :without_symbols { tables.add("function {range} f{depth}\n") }
+    if call.code is :sized | :sized_at_run_time { tables.add("function {range} f{depth}\n") }
     if call.code is :sized { tables.add("frame {range} {shape}\n") }
 
     keyword = if depth == calls.size - 1 { "stop" } else { "call" }
@@ -229,7 +240,18 @@ test "a frame that isn't a guess is a real call, and none is skipped in silence"
   expect not trace.is_complete or next == real.size or may_skip
 }
 
-test "with no links and no stale addresses, scanning finds every call" (drawn: RealCalls) {
+test "with no links and no stale addresses, scanning finds every plausible call" (
+  drawn: RealCalls,
+) {
   calls = drawn.map(call => RealCall { ..call, is_linked: false, has_stale_address: false })
-  expect walk_real(calls, []).calls.map(call => Int(call.frame.address)) == real_addresses(calls)
+
+  // A call in no function isn't plausible, so only its callee's frame size can lead to it.
+  var expected = List<Int>()
+  for depth, call in reverse calls {
+    needs_scan = calls.get(depth + 1) is some(callee) and callee.code is not :sized
+    if call.code is :in_no_function and needs_scan { continue }
+    expected.push(real_address(depth, call))
+  }
+
+  expect walk_real(calls, []).calls.map(call => Int(call.frame.address)) == expected
 }
