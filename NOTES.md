@@ -23,8 +23,9 @@
 - A `--symbols` folder's subfolders aren't searched, and a link that leads out of it isn't followed.
 - A return address has to be a multiple of 4, and come right after an instruction in a module. For
   a scan, that instruction also has to be in a function if the module has symbols.
-- A link is trusted only if it's aligned, is in the stack at or above sp, and holds zero or a higher
-  address in the stack. It's never used for code outside every module, which is scanned from.
+- A link is trusted only if it's aligned, is in the stack at or above sp, isn't at address zero, and
+  holds zero or a higher address in the stack. It's never used for code outside every module, which
+  is scanned from.
 - A link that leads past possible return addresses names the first that a scan would take, and the
   first before that which is in no function.
 - If sp is outside the thread's stack, links and scans may use the whole stack.

@@ -25,13 +25,15 @@ pub const modules = """
 
   """
 
+pub const usual_stack = "0x8000..0x9000"
+
 // Returns a dump's section. Its one thread has these lines, with `;` between them.
-pub fn dump_text(name: Str, lines: Str) -> Text {
+pub fn dump_text(name: Str, lines: Str, stack: Str = usual_stack) -> Text {
   """
     dump {name}
       load app a1 at 0x10000
       load codec c1 at 0x20000
-      thread 1 stack 0x8000..0x9000
+      thread 1 stack {stack}
         {lines.replace(";", "\n")}
         fault bad read
 

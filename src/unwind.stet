@@ -164,8 +164,9 @@ fn Walker.fall_back(self, frame: Frame, floor: Boundary, fp: Word?, gaps: [Gap])
 
 // Returns none unless `fp` points to a link to an older frame, with a return address above it.
 fn Walker.follow_link(self, frame: Frame, floor: Boundary, fp: Word?, gaps: [Gap]) -> Step? {
+  // Zero means that no frame has saved a link, though the stack may have a word at that address.
   link = try fp
-  if link < floor or not machine.is_aligned(link) { return none }
+  if link == 0 or link < floor or not machine.is_aligned(link) { return none }
 
   older = try @dump.memory.word(link)
   if older != 0 and not link < older < @stack.end { return none }

@@ -2,8 +2,8 @@ import ./samples
 
 // Sums up the walk of a thread with these lines, as in "copy registers, main frame_size, end".
 // A guess has a question mark.
-fn walked(lines: Str) -> Text {
-  made = samples.sample(lines)
+fn walked(lines: Str, stack: Str = samples.usual_stack) -> Text {
+  made = samples.from_scenario(samples.modules + samples.dump_text("d", lines, stack))
   trace = walk(made.dump, made.dump.failed_thread(), made.library)
   var parts = List<Text>()
   for call in trace.calls {
@@ -157,6 +157,11 @@ test "a link that can't be right is left for a scan" {
 test "a missing link isn't taken for the zero that ends the chain" {
   expect walked("call app+0x110; stop codec+0x10 frame 8 linked; omit $sp+4..$sp+8")
     == "20010 registers, (missing 8fec), main scan?, end"
+}
+
+test "an fp of zero isn't a link, even in a stack that starts at zero" {
+  lines = "stop codec+0x10 frame 12; write 0 0 app+0x114"
+  expect walked(lines, stack: "0..16") == "20010 registers, main scan?, (outside), lost"
 }
 
 test "a link still works when sp is garbage" {
