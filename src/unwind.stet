@@ -6,6 +6,8 @@ import ./library { Library, Location }
 import ./machine { Boundary, Range, Word, word_size }
 import ./symbols { FrameShape }
 
+part unwind_rules
+
 pub type Method = registers | frame_size | frame_link | scan
 
 // `address` is where the thread stopped, or for a caller, its call instruction. The return address
@@ -38,6 +40,11 @@ type Slot = call_at(Word) | outermost | unusable(Gap)
 data Search { candidate: (Word, Word)?, first_missing: Word?, first_unlikely: Word? }
 
 type Walker { dump: read Dump, library: read Library, stack: Range }
+  claim @stack.end % word_size == 0
+
+fn Walker.new(dump: Dump, thread: Thread, library: Library) -> Walker {
+  Walker { dump, library, stack: thread.stack }
+}
 
 pub fn walk(dump: Dump, thread: Thread, library: Library) -> Trace {
   claim terminates
@@ -46,11 +53,10 @@ pub fn walk(dump: Dump, thread: Thread, library: Library) -> Trace {
     is_caller(dump, library, thread.stack, result.calls[i - 1].frame, result.calls[i].frame)
   }
 
-  // Wherever a frame size leads to a call, that call is the next frame.
+  // Each frame leads to its caller, or to the end of the stack, by the first method that works. The
+  // walk gives up only if none does.
   claim every i in 0..result.calls.size {
-    if size_leads_to_call(dump, library, thread.stack, result.calls[i].frame) {
-      i + 1 < result.calls.size and result.calls[i + 1].frame.found_by is :frame_size
-    }
+    Walker.new(dump, thread, library).is_right_outcome(result.calls[i].frame, result.outcome(i))
   }
 
   // A guess is never passed off as a fact, or a fact as a guess.
@@ -60,14 +66,15 @@ pub fn walk(dump: Dump, thread: Thread, library: Library) -> Trace {
 
   claim if result.is_complete { dump.memory.word(thread.stack.end - 4) == 0 }
 
-  walker = Walker { dump, library, stack: thread.stack }
+  walker = Walker.new(dump, thread, library)
   var calls = List<Call>(), frame = innermost(thread.registers)
   loop {
     decreases thread.stack.end - walker.floor(frame)
     invariant every i in 0..calls.size {
-      if size_leads_to_call(dump, library, thread.stack, calls[i].frame) {
-        (if i + 1 < calls.size { calls[i + 1].frame } else { frame }).found_by is :frame_size
-      }
+      walker.is_right_outcome(
+        calls[i].frame,
+        :caller(if i + 1 < calls.size { calls[i + 1].frame } else { frame }),
+      )
     }
 
     step = walker.step(frame)
@@ -78,43 +85,6 @@ pub fn walk(dump: Dump, thread: Thread, library: Library) -> Trace {
       :lost => return Trace { calls, is_complete: false }
     }
   }
-}
-
-// What it means for `caller` to have been found from `frame`, in the way that it says.
-spec fn is_caller(dump: Dump, library: Library, stack: Range, frame: Frame, caller: Frame) -> Bool {
-  slot = caller.sp - 4
-  shape = library.locate(dump.modules, frame.address)?.frame_shape()
-  stack.start <= slot < caller.sp <= stack.end
-    and (frame.sp > stack.end or frame.sp <= slot)
-    and dump.memory.word(slot) == caller.address + 4
-    and (any loaded in dump.modules.entries { loaded.range.has(caller.address) })
-    and caller.is_guess == (frame.is_guess or caller.found_by is :scan)
-    and match caller.found_by {
-      :registers => false
-      :frame_size => shape is some(known)
-        and slot == frame.sp + known.size
-        and caller.fp == fp_above(dump, frame, known)
-      :frame_link => slot >= 4
-        and caller.fp == dump.memory.word(slot - 4)
-        and (frame.fp == slot - 4
-          or (shape is some(known) and fp_above(dump, frame, known) == slot - 4))
-      :scan => true
-    }
-}
-
-// A linked frame has its caller's fp in its top word, and any other frame leaves fp alone.
-spec fn fp_above(dump: Dump, frame: Frame, shape: FrameShape) -> Word? {
-  top_word = frame.sp + shape.size - 4
-  if not shape.is_linked { return frame.fp }
-  if 0 <= top_word < machine.address_space_size { dump.memory.word(top_word) } else { none }
-}
-
-spec fn size_leads_to_call(dump: Dump, library: Library, stack: Range, frame: Frame) -> Bool {
-  library.locate(dump.modules, frame.address)?.frame_shape() is some(shape)
-    and stack.start <= frame.sp + shape.size <= stack.end - 4
-    and dump.memory.word(frame.sp + shape.size) is some(value)
-    and value % 4 == 0
-    and any loaded in dump.modules.entries { loaded.range.has(value - 4) }
 }
 
 fn innermost(registers: Registers) -> Frame {
@@ -130,10 +100,7 @@ fn innermost(registers: Registers) -> Frame {
 // Finds the frame's caller by its size if it can, and otherwise falls back.
 fn Walker.step(self, frame: Frame) -> Step {
   claim if result.outcome is :caller(caller) { is_caller(@dump, @library, @stack, frame, caller) }
-  claim if size_leads_to_call(@dump, @library, @stack, frame) {
-    result.outcome is :caller(caller) and caller.found_by is :frame_size
-  }
-
+  claim @is_right_outcome(frame, result.outcome)
   claim if result.outcome is :outermost {
     @stack.end >= 4 and @dump.memory.word(@stack.end - 4) == 0
   }
@@ -214,10 +181,14 @@ fn Walker.floor(self, frame: Frame) -> Boundary {
 }
 
 // Looks through the aligned words from `start` up to `end` for the first plausible return address.
+// If its module has symbols, the call has to be in a function.
 fn Walker.search(self, start: Boundary, end: Boundary) -> Search {
   claim terminates
   claim if result.candidate is some((slot, call)) {
-    start <= slot <= end - 4 and @dump.memory.word(slot) == call + 4 and @is_plausible(call + 4)
+    start <= slot <= end - 4
+      and @dump.memory.word(slot) == call + 4
+      and slot % 4 == 0
+      and @has_plausible_call(slot)
   }
 
   claim every at in start..(result.candidate?.0 else end - 3) {
@@ -260,17 +231,9 @@ spec fn Walker.is_rightly_passed(self, slot: Int, first_missing: Word?) -> Bool 
   if slot % 4 != 0 or not 0 <= slot < machine.address_space_size { return true }
 
   match @dump.memory.word(slot) {
-    some(value) => not @is_plausible(value)
+    some(_) => not @has_plausible_call(slot)
     none => first_missing is some(missing) and missing <= slot
   }
-}
-
-// A plausible return address comes right after an instruction in a module. If that module has
-// symbols, the instruction also has to be in a function.
-spec fn Walker.is_plausible(self, value: Word) -> Bool {
-  machine.is_aligned(value)
-    and @locate(value - word_size) is some(location)
-    and (not location.has_symbols() or location.function() is not none)
 }
 
 // Returns the value that fp had in this frame's caller.

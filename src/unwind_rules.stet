@@ -1,0 +1,139 @@
+// What each step of a walk has to find, in the terms that its claims use. These look only at the
+// dump and the symbols, and call none of the walk's own code, so that one slip can't change both.
+part of unwind
+
+// What the walk found from the frame at this index.
+spec fn Trace.outcome(self, index: Int) -> Outcome {
+  if 0 <= index + 1 < @calls.size { return :caller(@calls[index + 1].frame) }
+  if @is_complete { :outermost } else { :lost }
+}
+
+// The frame size decides if it leads anywhere, then a good link, and only then a scan.
+spec fn Walker.is_right_outcome(self, frame: Frame, outcome: Outcome) -> Bool {
+  if @slot_by_size(frame) is some(slot) and @leads_anywhere(slot) {
+    return @arrives_at(slot, :frame_size, outcome)
+  }
+
+  if @good_link(frame) is some(link) { return @arrives_at(link + 4, :frame_link, outcome) }
+
+  match outcome {
+    :caller(caller) => caller.found_by is :scan
+      and caller.fp == @fallback_fp(frame)
+      and caller.sp - 4 >= @fallback_floor(frame)
+      and caller.sp % 4 == 0
+      and @has_plausible_call(caller.sp - 4)
+      and @has_nothing_plausible(@fallback_floor(frame), caller.sp - 4)
+    :lost => @has_nothing_plausible(@fallback_floor(frame), @stack.end)
+    :outermost => false
+  }
+}
+
+spec fn Walker.arrives_at(self, slot: Int, method: Method, outcome: Outcome) -> Bool {
+  match outcome {
+    :caller(caller) => caller.sp == slot + 4 and caller.found_by == method
+    :outermost => @has_final_zero(slot)
+    :lost => false
+  }
+}
+
+spec fn Walker.shape_of(self, frame: Frame) -> FrameShape? {
+  @library.locate(@dump.modules, frame.address)?.frame_shape()
+}
+
+// Where the symbols say that the frame's return address is.
+spec fn Walker.slot_by_size(self, frame: Frame) -> Int? { frame.sp + (try @shape_of(frame)).size }
+
+// Even if the return address is unusable, the shape still says where the frame ends, unless the
+// frame is a guess or would end outside the stack.
+spec fn Walker.trusted_shape(self, frame: Frame) -> FrameShape? {
+  shape = try @shape_of(frame)
+  if not frame.is_guess and @is_in_stack(frame.sp + shape.size) { shape } else { none }
+}
+
+// The lowest address that a link or a scan may use.
+spec fn Walker.fallback_floor(self, frame: Frame) -> Int {
+  if @trusted_shape(frame) is some(shape) { return frame.sp + shape.size + 4 }
+  if @stack.start <= frame.sp <= @stack.end { frame.sp } else { @stack.start }
+}
+
+spec fn Walker.fallback_fp(self, frame: Frame) -> Word? {
+  if @trusted_shape(frame) is some(shape) { fp_above(@dump, frame, shape) } else { frame.fp }
+}
+
+// The address of the link that's to be followed from this frame, if there's one to trust.
+spec fn Walker.good_link(self, frame: Frame) -> Int? {
+  link = try @fallback_fp(frame)
+  is_good = @is_in_module(frame.address)
+    and link != 0
+    and link % 4 == 0
+    and link >= @fallback_floor(frame)
+    and @word_at(link) is some(older)
+    and (older == 0 or link < older < @stack.end)
+    and @leads_anywhere(link + 4)
+
+  if is_good { link } else { none }
+}
+
+spec fn Walker.leads_anywhere(self, slot: Int) -> Bool {
+  @is_in_stack(slot) and (@has_call(slot) or @has_final_zero(slot))
+}
+
+spec fn Walker.has_final_zero(self, slot: Int) -> Bool {
+  slot == @stack.end - 4 and @word_at(slot) == 0
+}
+
+// A return address is a multiple of 4, and comes right after an instruction in a module.
+spec fn Walker.has_call(self, slot: Int) -> Bool {
+  @word_at(slot) is some(value) and value % 4 == 0 and @is_in_module(value - 4)
+}
+
+// For a scan, that instruction also has to be in a function if the module has symbols.
+spec fn Walker.has_plausible_call(self, slot: Int) -> Bool {
+  @word_at(slot) is some(value)
+    and value % 4 == 0
+    and @library.locate(@dump.modules, value - 4) is some(location)
+    and (not @library.has(location.module.build) or location.function() is not none)
+}
+
+spec fn Walker.has_nothing_plausible(self, start: Int, end: Int) -> Bool {
+  every slot in start..end { slot % 4 != 0 or not @has_plausible_call(slot) }
+}
+
+spec fn Walker.is_in_module(self, address: Int) -> Bool {
+  any loaded in @dump.modules.entries { loaded.range.start <= address < loaded.range.end }
+}
+
+spec fn Walker.is_in_stack(self, slot: Int) -> Bool { @stack.start <= slot <= @stack.end - 4 }
+
+spec fn Walker.word_at(self, address: Int) -> Word? {
+  if 0 <= address < machine.address_space_size { @dump.memory.word(address) } else { none }
+}
+
+// What it means for `caller` to have been found from `frame`, in the way that it says.
+spec fn is_caller(dump: Dump, library: Library, stack: Range, frame: Frame, caller: Frame) -> Bool {
+  slot = caller.sp - 4
+  shape = library.locate(dump.modules, frame.address)?.frame_shape()
+  stack.start <= slot < caller.sp <= stack.end
+    and (frame.sp > stack.end or frame.sp <= slot)
+    and dump.memory.word(slot) == caller.address + 4
+    and (any loaded in dump.modules.entries { loaded.range.has(caller.address) })
+    and caller.is_guess == (frame.is_guess or caller.found_by is :scan)
+    and match caller.found_by {
+      :registers => false
+      :frame_size => shape is some(known)
+        and slot == frame.sp + known.size
+        and caller.fp == fp_above(dump, frame, known)
+      :frame_link => slot >= 4
+        and caller.fp == dump.memory.word(slot - 4)
+        and (frame.fp == slot - 4
+          or (shape is some(known) and fp_above(dump, frame, known) == slot - 4))
+      :scan => true
+    }
+}
+
+// A linked frame has its caller's fp in its top word, and any other frame leaves fp alone.
+spec fn fp_above(dump: Dump, frame: Frame, shape: FrameShape) -> Word? {
+  top_word = frame.sp + shape.size - 4
+  if not shape.is_linked { return frame.fp }
+  if 0 <= top_word < machine.address_space_size { dump.memory.word(top_word) } else { none }
+}
