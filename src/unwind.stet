@@ -59,6 +59,11 @@ pub fn walk(dump: Dump, thread: Thread, library: Library) -> Trace {
     Walker.new(dump, thread, library).is_right_outcome(result.calls[i].frame, result.outcome(i))
   }
 
+  claim every i in 0..result.calls.size {
+    Walker.new(dump, thread, library)
+      .are_right_gaps(result.calls[i].frame, result.outcome(i), result.calls[i].gaps)
+  }
+
   // A guess is never passed off as a fact, or a fact as a guess.
   claim every i in 0..result.calls.size {
     result.calls[i].frame.is_guess == any j in 0..i + 1 { result.calls[j].frame.found_by is :scan }
@@ -74,6 +79,14 @@ pub fn walk(dump: Dump, thread: Thread, library: Library) -> Trace {
       walker.is_right_outcome(
         calls[i].frame,
         :caller(if i + 1 < calls.size { calls[i + 1].frame } else { frame }),
+      )
+    }
+
+    invariant every i in 0..calls.size {
+      walker.are_right_gaps(
+        calls[i].frame,
+        :caller(if i + 1 < calls.size { calls[i + 1].frame } else { frame }),
+        calls[i].gaps,
       )
     }
 
@@ -101,6 +114,7 @@ fn innermost(registers: Registers) -> Frame {
 fn Walker.step(self, frame: Frame) -> Step {
   claim if result.outcome is :caller(caller) { is_caller(@dump, @library, @stack, frame, caller) }
   claim @is_right_outcome(frame, result.outcome)
+  claim @are_right_gaps(frame, result.outcome, result.gaps)
   claim if result.outcome is :outermost {
     @stack.end >= 4 and @dump.memory.word(@stack.end - 4) == 0
   }
@@ -192,15 +206,25 @@ fn Walker.search(self, start: Boundary, end: Boundary) -> Search {
   }
 
   claim every at in start..(result.candidate?.0 else end - 3) {
-    @is_rightly_passed(at, result.first_missing)
+    @is_rightly_passed(at, result.first_missing, result.first_unlikely)
   }
+
+  claim if result.first_missing is some(at) {
+    start <= at < (result.candidate?.0 else end) and @word_at(at) is none
+  }
+
+  claim if result.first_unlikely is some(call) { @has_call_between(start, end, call) }
 
   var slot: Int = start.round_up(word_size)
   var first_missing: Word? = none, first_unlikely: Word? = none
   while slot <= end - word_size {
     invariant slot % 4 == 0 and slot >= start
-    invariant if first_missing is some(missing) { missing < slot }
-    invariant every at in start..slot { @is_rightly_passed(at, first_missing) }
+    invariant if first_missing is some(missing) {
+      start <= missing < min(slot, end) and @word_at(missing) is none
+    }
+
+    invariant if first_unlikely is some(call) { @has_call_between(start, end, call) }
+    invariant every at in start..slot { @is_rightly_passed(at, first_missing, first_unlikely) }
 
     if @dump.memory.word(slot) is some(value) {
       call = value - word_size
@@ -225,13 +249,18 @@ fn Walker.search(self, start: Boundary, end: Boundary) -> Search {
   Search { candidate: none, first_missing, first_unlikely }
 }
 
-// A search passes nothing that's plausible, and no hole unless it reports that one or an earlier
-// one.
-spec fn Walker.is_rightly_passed(self, slot: Int, first_missing: Word?) -> Bool {
+// A search passes nothing that's plausible, and no hole or unlikely call unless it reports that one
+// or an earlier one.
+spec fn Walker.is_rightly_passed(
+  self,
+  slot: Int,
+  first_missing: Word?,
+  first_unlikely: Word?,
+) -> Bool {
   if slot % 4 != 0 or not 0 <= slot < machine.address_space_size { return true }
 
   match @dump.memory.word(slot) {
-    some(_) => not @has_plausible_call(slot)
+    some(_) => not @has_plausible_call(slot) and (first_unlikely is not none or not @has_call(slot))
     none => first_missing is some(missing) and missing <= slot
   }
 }

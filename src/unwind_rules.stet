@@ -36,6 +36,61 @@ spec fn Walker.arrives_at(self, slot: Int, method: Method, outcome: Outcome) -> 
   }
 }
 
+// A frame size that leads somewhere leaves no gaps. Otherwise the gaps say why it didn't, and warn
+// of whatever was crossed that may hide a call. They report nothing that isn't so.
+spec fn Walker.are_right_gaps(self, frame: Frame, outcome: Outcome, gaps: [Gap]) -> Bool {
+  if @slot_by_size(frame) is some(slot) {
+    if @leads_anywhere(slot) { return gaps.size == 0 }
+    if gaps.size == 0 or not @explains(gaps[0], slot) { return false }
+  }
+
+  end = @crossing_end(frame, outcome)
+  (every gap in gaps { @is_true_gap(frame, end, gap) })
+    and every slot in @fallback_floor(frame)..end { slot % 4 != 0 or @may_cross(frame, slot, gaps) }
+}
+
+// A link or a scan crosses the words from the fallback's floor up to this address.
+spec fn Walker.crossing_end(self, frame: Frame, outcome: Outcome) -> Int {
+  if @good_link(frame) is some(link) { return link }
+  if outcome is :caller(caller) { caller.sp - 4 } else { @stack.end }
+}
+
+// A hole is reported by its own address or an earlier one. Once a link is known to pass a possible
+// call, that's warning enough.
+spec fn Walker.may_cross(self, frame: Frame, slot: Int, gaps: [Gap]) -> Bool {
+  if any gap in gaps { gap is :passed_over(_) } { return true }
+  if @word_at(slot) is none {
+    return any gap in gaps { gap is :missing_memory(at) and at <= slot }
+  }
+
+  @good_link(frame) is none or not @has_call(slot)
+}
+
+spec fn Walker.is_true_gap(self, frame: Frame, end: Int, gap: Gap) -> Bool {
+  if @slot_by_size(frame) is some(slot) and @explains(gap, slot) { return true }
+
+  start = @fallback_floor(frame)
+  match gap {
+    :missing_memory(at) => start <= at < end and @word_at(at) is none
+    :passed_over(call) => @good_link(frame) is not none and @has_call_between(start, end, call)
+    :outside_stack | :not_code(_, _) => false
+  }
+}
+
+// Whether the gap gives the reason that this slot leads nowhere.
+spec fn Walker.explains(self, gap: Gap, slot: Int) -> Bool {
+  match gap {
+    :outside_stack => not @is_in_stack(slot)
+    :missing_memory(at) => @is_in_stack(slot) and at == slot and @word_at(slot) is none
+    :not_code(at, value) => @is_in_stack(slot) and at == slot and @word_at(slot) == value
+    :passed_over(_) => false
+  }
+}
+
+spec fn Walker.has_call_between(self, start: Int, end: Int, call: Int) -> Bool {
+  any slot in start..end { @has_call(slot) and @word_at(slot) == call + 4 }
+}
+
 spec fn Walker.shape_of(self, frame: Frame) -> FrameShape? {
   @library.locate(@dump.modules, frame.address)?.frame_shape()
 }
