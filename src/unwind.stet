@@ -6,7 +6,7 @@ import ./library { Library, Location }
 import ./machine { Boundary, Range, Word, word_size }
 import ./symbols { FrameShape }
 
-part unwind_rules
+part unwind_rules, unwind_truth
 
 pub type Method = registers | frame_size | frame_link | scan
 

@@ -184,7 +184,7 @@ fn real_address(depth: Int, call: RealCall) -> Int {
 }
 
 // `calls` starts with the outermost. Each of `holes` is a byte, counted from sp, that's left out.
-fn walk_real(calls: [RealCall], holes: [Distance]) -> Trace {
+fn make_real(calls: [RealCall], holes: [Distance]) -> samples.Sample {
   var tables = "function 0x800..0x900 returned\nframe 0x800..0x900 8\n", lines = "", damage = ""
   var sp = 0x9000
   for depth, call in calls {
@@ -202,7 +202,11 @@ fn walk_real(calls: [RealCall], holes: [Distance]) -> Trace {
 
   for hole in holes { damage.add("omit $sp+{hole}..$sp+{hole + 1};") }
   modules = "module codec c1 size 0x1000\nmodule app a1 size 0x1000\n{tables}"
-  made = samples.from_scenario(modules + samples.dump_text("d", lines + damage))
+  samples.from_scenario(modules + samples.dump_text("d", lines + damage))
+}
+
+fn walk_real(calls: [RealCall], holes: [Distance]) -> Trace {
+  made = make_real(calls, holes)
   walk(made.dump, made.dump.failed_thread(), made.library)
 }
 
@@ -259,4 +263,37 @@ test "with no links and no stale addresses, scanning finds every plausible call"
   }
 
   expect walk_real(calls, []).calls.map(call => Int(call.frame.address)) == expected
+}
+
+data RealStack { dump: Dump, library: Library, frames: List<RealFrame> }
+
+// The proofs in unwind_truth.stet would be empty if no stack met their premises.
+fn real_stack(calls: RealCalls, holes: [Distance]) -> RealStack {
+  tested claim succeeds and result.meets_premises()
+
+  var frames = List<RealFrame>(), sp = 0x9000, fp = 0
+  for depth, call in calls {
+    if call.is_linked { fp = sp - 8 }
+    size = 4 * call.locals + if call.is_linked { 4 } else { 0 }
+    sp -= 4 + size
+    shape = FrameShape { size, is_linked: call.is_linked }
+    frames.push(RealFrame { address: real_address(depth, call), sp, fp, shape })
+  }
+
+  made = make_real(calls, holes)
+  RealStack { dump: made.dump, library: made.library, frames: frames.reversed() }
+}
+
+spec fn RealStack.meets_premises(self) -> Bool {
+  thread = @dump.failed_thread()
+  Walker.new(@dump, thread, @library).is_left_by(@frames)
+    and innermost(thread.registers).is_exactly(@frames[0])
+}
+
+test "the stacks that scenarios make are the ones that the proofs are about" (
+  calls: RealCalls,
+  holes: List<Distance>,
+) {
+  made = real_stack(calls, holes.first_items(each(0, 3)))
+  expect made.frames[0].sp == made.dump.failed_thread().registers.sp
 }
