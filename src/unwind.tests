@@ -270,6 +270,9 @@ data RealStack { dump: Dump, library: Library, frames: List<RealFrame> }
 // The proofs in unwind_truth.stet would be empty if no stack met their premises.
 fn real_stack(calls: RealCalls, holes: [Distance]) -> RealStack {
   tested claim succeeds and result.meets_premises()
+  tested claim if succeeds and holes.is_empty() {
+    result.is_whole() == calls.all(call => call.code is :sized or call.is_linked)
+  }
 
   var frames = List<RealFrame>(), sp = 0x9000, fp = 0
   for depth, call in calls {
@@ -288,6 +291,12 @@ spec fn RealStack.meets_premises(self) -> Bool {
   thread = @dump.failed_thread()
   Walker.new(@dump, thread, @library).is_left_by(@frames)
     and innermost(thread.registers).is_exactly(@frames[0])
+}
+
+spec fn RealStack.is_whole(self) -> Bool {
+  every frame in @frames {
+    Walker.new(@dump, @dump.failed_thread(), @library).can_unwind(frame)
+  }
 }
 
 test "the stacks that scenarios make are the ones that the proofs are about" (

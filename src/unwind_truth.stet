@@ -28,6 +28,33 @@ pub proof fn no_call_is_invented_or_hidden(
   }
 }
 
+// If the stack is all there, and each frame has a known size or a link, the walk gives exactly the
+// calls that were made, with no guesses, and reaches the end of the stack.
+pub proof fn a_whole_stack_is_walked_exactly(
+  dump: Dump,
+  thread: Thread,
+  library: Library,
+  real: [RealFrame],
+) {
+  require Walker.new(dump, thread, library).is_left_by(real)
+  require innermost(thread.registers).is_exactly(real[0])
+  require every frame in real { Walker.new(dump, thread, library).can_unwind(frame) }
+
+  spec trace = walk(dump, thread, library)
+  claim trace.is_complete and trace.calls.size == real.size
+  claim every depth in 0..real.size { trace.calls[depth].frame.is_exactly(real[depth]) }
+
+  walker = Walker.new(dump, thread, library)
+  stays_exact(walker, trace, real, real.size - 1)
+}
+
+spec fn Walker.can_unwind(self, frame: RealFrame) -> Bool {
+  @library.locate(@dump.modules, frame.address) is some(location)
+    and (location.frame_shape() is not none or (frame.shape.is_linked and frame.fp != 0))
+    and @word_at(frame.return_slot()) is not none
+    and (not frame.shape.is_linked or @word_at(frame.fp) is not none)
+}
+
 spec fn Trace.is_true_to(self, real: [RealFrame]) -> Bool {
   every i in 0..@calls.size {
     @calls[i].frame.is_guess or any depth in 0..real.size { @is_true_at(i, real, depth) }
@@ -139,6 +166,54 @@ proof fn stays_true(walker: Walker, trace: Trace, real: [RealFrame], index: Int)
   }
 }
 
+proof fn stays_exact(walker: Walker, trace: Trace, real: [RealFrame], depth: Int) {
+  require walker.is_left_by(real), 0 <= depth < real.size
+  require every frame in real { walker.can_unwind(frame) }
+  require trace.calls.size > 0, trace.calls[0].frame.is_exactly(real[0])
+  require every i in 0..trace.calls.size { walker.is_right_step(trace.calls[i], trace.outcome(i)) }
+
+  claim depth < trace.calls.size
+  claim every i in 0..depth + 1 { trace.calls[i].frame.is_exactly(real[i]) }
+  claim is_exactly_at(trace.outcome(depth), real, depth + 1)
+  decreases depth
+
+  if depth > 0 { stays_exact(walker, trace, real, depth - 1) }
+  step_is_exact(walker, real, depth, trace.calls[depth], trace.outcome(depth))
+}
+
+spec fn is_exactly_at(outcome: Outcome, real: [RealFrame], depth: Int) -> Bool {
+  frame = real.get(depth) else return outcome is :outermost
+  outcome is :caller(caller) and caller.is_exactly(frame)
+}
+
+proof fn step_is_exact(
+  walker: Walker,
+  real: [RealFrame],
+  depth: Int,
+  call: Call,
+  outcome: Outcome,
+) {
+  require walker.is_left_by(real), 0 <= depth < real.size
+  require call.frame.is_exactly(real[depth]), walker.can_unwind(real[depth])
+  require walker.is_right_step(call, outcome)
+
+  claim is_exactly_at(outcome, real, depth + 1)
+
+  prove walker.is_laid_out(real, depth)
+
+  fp_is_nearest_link(walker, real, depth)
+  if depth + 1 < real.size { fp_is_nearest_link(walker, real, depth + 1) }
+
+  slot = real[depth].return_slot()
+  prove walker.leads_anywhere(slot)
+  if walker.shape_of(call.frame) is none {
+    prove walker.good_link(call.frame) == slot - 4
+    prove walker.arrives_at(slot, :frame_link, outcome)
+  } else {
+    prove walker.arrives_at(slot, :frame_size, outcome)
+  }
+}
+
 // A frame size leads to the next call, and a link to the caller of the frame that saved it.
 spec fn Walker.next_depth(self, real: [RealFrame], depth: Int, frame: Frame) -> Int {
   slot = @slot_by_size(frame) else return first_linked(real, depth) + 1
@@ -173,7 +248,7 @@ proof fn fp_is_nearest_link(walker: Walker, real: [RealFrame], depth: Int) {
 
   spec owner = first_linked(real, depth)
   claim depth <= owner <= real.size
-  claim real[depth].return_slot() + 4 <= walker.stack.end
+  claim real[depth].return_slot() + 4 <= walker.stack.end and real[depth].fp < walker.stack.end
   claim if owner == real.size {
     real[depth].fp == 0
   } else {
