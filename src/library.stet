@@ -25,6 +25,15 @@ pub fn Library.add(edit self, take symbols: Symbols) {
 
 pub fn Library.has(self, build: Build) -> Bool { @by_build.has(build) }
 
+// What this build's own symbols say about an offset.
+pub spec fn Library.function_at(self, build: Build, offset: Int) -> Text? {
+  (try @by_build.get(build)).functions.value_at(offset)
+}
+
+pub spec fn Library.line_at(self, build: Build, offset: Int) -> SourceLine? {
+  (try @by_build.get(build)).lines.value_at(offset)
+}
+
 // Lets a report explain why a module's symbols weren't used.
 pub fn Library.builds_of(self, module_name: Str) -> List<Build> {
   @by_build.filter_map((build, symbols) => {

@@ -58,6 +58,11 @@ pub spec fn RangeMap.gives<T: Equal>(self, address: Int, answer: T?) -> Bool {
   }
 }
 
+// What a search of every range would find.
+pub spec fn RangeMap.value_at<T: Copy>(self, address: Int) -> T? {
+  @entries.first_where(entry => entry.range.start <= address < entry.range.end)?.value
+}
+
 pub fn RangeMap.map<T, U>(self, convert: fn(T) -> U) -> RangeMap<U> {
   RangeMap {
     entries: @entries.map(entry => Entry { range: entry.range, value: convert(entry.value) }),
