@@ -14,8 +14,17 @@ pub data Crash { name: Text, reason: Text, site: Site }
 pub data Group { site: Site, crashes: List<Crash> }
 
 pub fn crash_of(name: Str, dump: Dump, library: Library) -> Crash {
-  claim result.site.place == place.of(dump, library, dump.failed_thread().registers.pc)
+  spec failed = dump.threads[dump.failed_index]
+  claim result.name == name and result.reason == dump.reason
+  claim result.site.place == place.of(dump, library, failed.registers.pc)
   claim result.site.place is :outside(_) or result.site.guessed_caller is none
+  claim if result.site.place is :outside(_) {
+    match unwind.walk(dump, failed, library).calls.get(1) {
+      some(caller) => caller.frame.found_by is :scan
+        and result.site.guessed_caller == place.of(dump, library, caller.frame.address)
+      none => result.site.guessed_caller is none
+    }
+  }
 
   thread = dump.failed_thread()
   var site = Site { place: place.of(dump, library, thread.registers.pc), guessed_caller: none }
@@ -39,6 +48,9 @@ pub fn group(crashes: [Crash]) -> List<Group> {
   claim every i in 0..result.size {
     every j in 0..i { result[i].site != result[j].site }
   }
+
+  claim every each in result { each.crashes.size > 0 }
+  claim every i in 1..result.size { result[i - 1].crashes.size >= result[i].crashes.size }
 
   var groups = crashes
     .group_by(crash => crash.site)

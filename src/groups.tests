@@ -26,6 +26,10 @@ fn grouped(threads: [Str]) -> Text {
     })
   }
 
+  grouped_scenario(text)
+}
+
+fn grouped_scenario(text: Str) -> Text {
   made = scenario.parse(text)
   var library = Library.new()
   for symbols in made.symbols { library.add(symbols) }
@@ -100,3 +104,78 @@ test "calls to a null pointer are told apart by their callers" {
 }
 
 expect grouped([]) == ""
+
+// Most of these differ from `on_a_line` or `in_a_function` in just one way.
+const near_misses = """
+  module app a1 size 0x100
+    function 0..0x10 f
+    function 0x10..0x14 g
+    function 0x20..0x28 f
+    line 0..8 a.c:1
+    line 8..0xc a.c:2
+    line 0xc..0x10 b.c:1
+    line 0x10..0x18 a.c:1
+  module app a2 size 0x100
+    function 0..0x100 f
+    line 0x40..0x44 a.c:1
+  module app a3 size 0x100
+  module other b1 size 0x100
+    function 0..4 f
+    line 0..4 a.c:1
+
+  """
+
+table Stop       | module: Str | offset: Int | heading: Str {
+  on_a_line      | "app a1"    | 0           | "f at a.c:1 in app"
+  same_line      | "app a1"    | 4           | "f at a.c:1 in app"
+  line_has_moved | "app a2"    | 0x40        | "f at a.c:1 in app"
+  other_line     | "app a1"    | 8           | "f at a.c:2 in app"
+  other_file     | "app a1"    | 0xc         | "f at b.c:1 in app"
+  other_function | "app a1"    | 0x10        | "g at a.c:1 in app"
+  no_function    | "app a1"    | 0x14        | "a.c:1 in app"
+  other_module   | "other b1"  | 0           | "f at a.c:1 in other"
+  no_symbols     | "app a3"    | 0           | "app+0x0, build a3"
+  in_a_function  | "app a1"    | 0x20        | "f in app+0x20, build a1"
+  other_offset   | "app a1"    | 0x24        | "f in app+0x24, build a1"
+  other_build    | "app a2"    | 0x20        | "f in app+0x20, build a2"
+}
+
+// Each dump has its module at another address, and a thread that didn't fail before the one that
+// did.
+fn expect_plain_grouping(stops: [Stop]) {
+  var text: Text = near_misses, members = Map<Text, List<Text>>()
+  for number, stop in stops {
+    base = 0x1000 * (number + 1)
+    text.add("""
+      dump {number}
+        load {stop.module} at {base}
+        thread 1 stack 0..4
+          stop {number} frame 0
+        thread 2 stack 4..8
+          stop {base + stop.offset} frame 0
+          fault {stop.name}
+
+      """)
+    members.get_or_insert(stop.heading, []).push("  {number}: {stop.name}")
+  }
+
+  var expected = List<Text>()
+  for count in reverse 1..stops.size + 1 {
+    noun = if count == 1 { "dump" } else { "dumps" }
+    for heading, rows in members {
+      if rows.size == count {
+        expected.push("{count} {noun}: {heading}\n{rows.join("\n")}")
+      }
+    }
+  }
+
+  expect grouped_scenario(text) == expected.join("\n\n")
+}
+
+test "two dumps share a group only if nothing about their places differs" {
+  expect_plain_grouping([each(Stop.all), each(Stop.all)])
+}
+
+test "every dump is listed, by the size of its group and then in order" (stops: List<Stop>) {
+  expect_plain_grouping(stops)
+}
