@@ -68,7 +68,7 @@ fn show(files: [cli.File], lookup: Lookup) -> u8 {
     dump = input.read_dump(file) else continue
     if not is_first { Console.print("") }
     is_first = false
-    print_lines(report.lines(file.text(), dump, input.library))
+    report.write(file.text(), dump, input.library, print_line)
   }
 
   if input.has_skipped { exit_failed } else { exit_ok }
@@ -83,14 +83,12 @@ fn group(files: [cli.File], lookup: Lookup) -> u8 {
     crashes.push(groups.crash_of(file.text(), dump, input.library))
   }
 
-  print_lines(groups.lines(groups.group(crashes)))
+  for line in groups.lines(groups.group(crashes)) { print_line(line) }
   if input.has_skipped { exit_failed } else { exit_ok }
 }
 
 // A name in a dump or a symbol file mustn't be able to forge a line, or control the terminal.
-fn print_lines(lines: [Text]) {
-  for line in lines { Console.print(printf.replace_control_chars(line)) }
-}
+fn print_line(line: Str) { Console.print(printf.replace_control_chars(line)) }
 
 fn complain(message: Str) { io.print_error("crashdump: {system.unquoted_line(message)}") }
 

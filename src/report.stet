@@ -6,20 +6,23 @@ import ./machine { word_text }
 import ./place
 import ./unwind { Frame, Gap, Method, Trace }
 
-pub fn lines(name: Str, dump: Dump, library: Library) -> List<Text> {
-  var out: List<Text> = ["{name}: {dump.reason}, in thread {dump.failed_thread().id}"]
-  if not dump.modules.entries.is_empty() { out.extend(["", "Modules"]) }
+// Every frame repeats its names, so a small dump can have a report that wouldn't fit in memory.
+pub fn write(name: Str, dump: Dump, library: Library, add_line: fn(Str)) {
+  add_line("{name}: {dump.reason}, in thread {dump.failed_thread().id}")
+  if not dump.modules.entries.is_empty() {
+    add_line("")
+    add_line("Modules")
+  }
+
   for loaded in dump.modules.entries {
-    out.push("  {word_text(loaded.range.start)}  {module_text(loaded.value, library)}")
+    add_line("  {word_text(loaded.range.start)}  {module_text(loaded.value, library)}")
   }
 
   // The thread that failed comes first, since it's the one that the reader is looking for.
-  out.append(thread_lines(dump, library, dump.failed_index))
+  write_thread(dump, library, dump.failed_index, add_line)
   for index in 0..dump.threads.size {
-    if index != dump.failed_index { out.append(thread_lines(dump, library, index)) }
+    if index != dump.failed_index { write_thread(dump, library, index, add_line) }
   }
-
-  out
 }
 
 fn module_text(module: Module, library: Library) -> Text {
@@ -32,7 +35,7 @@ fn module_text(module: Module, library: Library) -> Text {
   "{title}: no symbols (ignored those for build {others.join(", ")})"
 }
 
-fn thread_lines(dump: Dump, library: Library, index: Size) -> List<Text> {
+fn write_thread(dump: Dump, library: Library, index: Size, add_line: fn(Str)) {
   thread = dump.threads[index]
   title = if index == dump.failed_index {
     "Thread {thread.id} (failed)"
@@ -40,18 +43,19 @@ fn thread_lines(dump: Dump, library: Library, index: Size) -> List<Text> {
     "Thread {thread.id}"
   }
 
-  var out: List<Text> = ["", title, "  {registers_text(thread.registers)}"]
+  add_line("")
+  add_line(title)
+  add_line("  {registers_text(thread.registers)}")
 
   trace = unwind.walk(dump, thread, library)
   for number, call in trace.calls {
-    out.push(frame_line(number, call.frame, "{place.of(dump, library, call.frame.address)}"))
+    add_line(frame_line(number, call.frame, "{place.of(dump, library, call.frame.address)}"))
     for gap in call.gaps {
-      out.push("       calls may be missing: {gap_text(gap, dump, library)}")
+      add_line("       calls may be missing: {gap_text(gap, dump, library)}")
     }
   }
 
-  out.push(if trace.is_complete { "  end of the stack" } else { "  no caller could be found" })
-  out
+  add_line(if trace.is_complete { "  end of the stack" } else { "  no caller could be found" })
 }
 
 fn registers_text(registers: Registers) -> Text {

@@ -1,4 +1,11 @@
+import tasks
 import ./samples
+
+fn lines(name: Str, dump: Dump, library: Library) -> List<Text> {
+  var all = List<Text>()
+  write(name, dump, library, line => all.push(line))
+  all
+}
 
 test "each method and each kind of gap is spelled out" {
   made = samples.sample("""
@@ -91,4 +98,19 @@ test "a skipped call that no function covers is named by its offset" {
     "  #1   0x00010110  frame link          main in app+0x110",
     "  end of the stack",
   ]
+}
+
+test "a report isn't held in memory" {
+  name = "n".repeat(50_000)
+  text = samples.modules
+    + samples.dump_text("d", "call codec+0 frame 0;".repeat(1000) + "stop codec+0 frame 0")
+  made = samples.from_scenario(text.replace("codec+0", "0x20000").replace("codec", name))
+
+  printed = tasks.isolated(limits: tasks.Limits { memory: 4 << 20 }, () => {
+    var size = 0
+    write("d.dump", made.dump, made.library, line => { size += line.size })
+    size
+  })
+
+  expect printed > 1000 * name.size
 }

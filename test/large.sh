@@ -1,5 +1,6 @@
 #!/bin/sh
-# Runs a deep stack, a long scan, a huge hole and many dumps through the built program, $PROGRAM.
+# Runs a deep stack, a long scan, a huge hole, many dumps and a huge report through the built
+# program, $PROGRAM.
 set -eu
 
 awk 'BEGIN {
@@ -35,3 +36,13 @@ grep -q 'the dump lacks the stack word at 0x10000000' hole
 
 "$PROGRAM" group made/many*.dump --symbols made > groups
 test "$(grep -c '^10 dumps: ' groups)" = 50
+
+# This dump has 130 kB, and its report has 1 GB.
+awk 'BEGIN {
+  for (i = 0; i < 5000; i++) name = name "long_name_"
+  print "module " name " 01 size 256\ndump long\nload " name " 01 at 0\nthread 1 stack 0x1000..0x100000"
+  for (i = 0; i < 20000; i++) print "call 16 frame 0"
+  print "stop 16 frame 0\nfault overflow"
+}' > scenario
+"$PROGRAM" make scenario --out made > /dev/null
+test "$("$PROGRAM" show made/long.dump | grep -c ' scan (guess) ')" = 20000
