@@ -31,6 +31,8 @@ pub fn Dump.failed_thread(self) -> Thread { @threads[@failed_index] }
 pub fn Dump.encode(self) -> List<u8> { envelope.wrap(:dump, bytes.encode(self)) }
 
 pub fn decode(file: [u8]) -> Dump {
+  claim terminates
+
   contents = envelope.unwrap(:dump, file)
   bytes.try_decode<Dump>(contents) else fail envelope.Unreadable.bad_contents(:dump)
 }

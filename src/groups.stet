@@ -15,6 +15,7 @@ pub data Group { site: Site, crashes: List<Crash> }
 
 pub fn crash_of(name: Str, dump: Dump, library: Library) -> Crash {
   spec failed = dump.threads[dump.failed_index]
+  claim terminates
   claim result.name == name and result.reason == dump.reason
   claim result.site.place == place.of(dump, library, failed.registers.pc)
   claim result.site.place is :outside(_) or result.site.guessed_caller is none
@@ -37,6 +38,7 @@ pub fn crash_of(name: Str, dump: Dump, library: Library) -> Crash {
 
 // The largest group comes first. Otherwise groups and their crashes stay in the order given.
 pub fn group(crashes: [Crash]) -> List<Group> {
+  claim terminates
   claim every crash in crashes {
     any each in result { each.site == crash.site }
   }

@@ -17,6 +17,7 @@ pub fn Library.add(edit self, take symbols: Symbols) {
   claim fails == ((old @by_build).get(old symbols.build) is some(had) and had != old symbols)
   claim if succeeds { @by_build.get(old symbols.build) == old symbols }
   claim every build, had in old @by_build { @by_build.get(build) == had }
+  claim every build, _ in @by_build { (old @by_build).has(build) or build == old symbols.build }
 
   build = symbols.build
   if @by_build.get(build) is some(had) and had != symbols { fail Conflict { build } }

@@ -23,7 +23,11 @@ pub fn Range.between(start: Int, end: Int) -> Range? {
   if 0 <= start < end <= address_space_size { Range { start, end } } else { none }
 }
 
-pub fn Range.has(self, address: Int) -> Bool { @start <= address < @end }
+pub fn Range.has(self, address: Int) -> Bool {
+  claim result == (0 <= address - @start < @end - @start)
+
+  @start <= address < @end
+}
 
 pub fn Range.size(self) -> Int { @end - @start }
 

@@ -86,6 +86,15 @@ claim every method: Method, is_guess: Bool {
     == (method is :scan or (is_guess and method is not :registers))
 }
 
+claim every method: Method, is_guess: Bool {
+  method_column(method, is_guess).starts_with(match method {
+    :registers => "registers"
+    :frame_size => "frame size"
+    :frame_link => "frame link"
+    :scan => "scan"
+  })
+}
+
 fn gap_text(gap: Gap, dump: Dump, library: Library) -> Text {
   match gap {
     :outside_stack => "the frame size leads out of the stack"

@@ -37,6 +37,8 @@ pub Symbols is Bytes { is_saved = true }
 pub fn Symbols.encode(self) -> List<u8> { envelope.wrap(:symbols, bytes.encode(self)) }
 
 pub fn decode(file: [u8]) -> Symbols {
+  claim terminates
+
   contents = envelope.unwrap(:symbols, file)
   bytes.try_decode<Symbols>(contents) else fail envelope.Unreadable.bad_contents(:symbols)
 }

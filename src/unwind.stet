@@ -43,12 +43,14 @@ type Walker { dump: read Dump, library: read Library, stack: Range }
   claim @stack.end % word_size == 0
 
 fn Walker.new(dump: Dump, thread: Thread, library: Library) -> Walker {
+  claim result.stack == thread.stack
+
   Walker { dump, library, stack: thread.stack }
 }
 
 pub fn walk(dump: Dump, thread: Thread, library: Library) -> Trace {
   claim terminates
-  claim result.calls.size > 0 and result.calls[0].frame == innermost(thread.registers)
+  claim result.calls.size > 0 and is_innermost(result.calls[0].frame, thread.registers)
   claim every i in 1..result.calls.size {
     is_caller(dump, library, thread.stack, result.calls[i - 1].frame, result.calls[i].frame)
   }

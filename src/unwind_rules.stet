@@ -2,6 +2,13 @@
 // dump and the symbols, and call none of the walk's own code, so that one slip can't change both.
 part of unwind
 
+spec fn is_innermost(frame: Frame, registers: Registers) -> Bool {
+  frame.found_by is :registers
+    and frame.address == registers.pc
+    and frame.sp == registers.sp
+    and frame.fp == registers.fp
+}
+
 // What the walk found from the frame at this index.
 spec fn Trace.outcome(self, index: Int) -> Outcome {
   if 0 <= index + 1 < @calls.size { return :caller(@calls[index + 1].frame) }
