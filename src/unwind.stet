@@ -55,15 +55,10 @@ pub fn walk(dump: Dump, thread: Thread, library: Library) -> Trace {
     is_caller(dump, library, thread.stack, result.calls[i - 1].frame, result.calls[i].frame)
   }
 
-  // Each frame leads to its caller, or to the end of the stack, by the first method that works. The
-  // walk gives up only if none does.
+  // Each frame leads to its caller, or to the end of the stack, by the first method that works, and
+  // reports its gaps. The walk gives up only if no method works.
   claim every i in 0..result.calls.size {
-    Walker.new(dump, thread, library).is_right_outcome(result.calls[i].frame, result.outcome(i))
-  }
-
-  claim every i in 0..result.calls.size {
-    Walker.new(dump, thread, library)
-      .are_right_gaps(result.calls[i].frame, result.outcome(i), result.calls[i].gaps)
+    Walker.new(dump, thread, library).is_right_step(result.calls[i], result.outcome(i))
   }
 
   // A guess is never passed off as a fact, or a fact as a guess.
@@ -78,17 +73,9 @@ pub fn walk(dump: Dump, thread: Thread, library: Library) -> Trace {
   loop {
     decreases thread.stack.end - walker.floor(frame)
     invariant every i in 0..calls.size {
-      walker.is_right_outcome(
-        calls[i].frame,
+      walker.is_right_step(
+        calls[i],
         :caller(if i + 1 < calls.size { calls[i + 1].frame } else { frame }),
-      )
-    }
-
-    invariant every i in 0..calls.size {
-      walker.are_right_gaps(
-        calls[i].frame,
-        :caller(if i + 1 < calls.size { calls[i + 1].frame } else { frame }),
-        calls[i].gaps,
       )
     }
 
@@ -114,12 +101,7 @@ fn innermost(registers: Registers) -> Frame {
 
 // Finds the frame's caller by its size if it can, and otherwise falls back.
 fn Walker.step(self, frame: Frame) -> Step {
-  claim if result.outcome is :caller(caller) { is_caller(@dump, @library, @stack, frame, caller) }
-  claim @is_right_outcome(frame, result.outcome)
-  claim @are_right_gaps(frame, result.outcome, result.gaps)
-  claim if result.outcome is :outermost {
-    @stack.end >= 4 and @dump.memory.word(@stack.end - 4) == 0
-  }
+  claim @is_right_step(Call { frame, gaps: result.gaps }, result.outcome)
 
   // Code outside every module is usually a wild jump, which has saved no link. fp is then still its
   // caller's, and following it would skip the call that matters most.
@@ -142,11 +124,20 @@ fn Walker.step(self, frame: Frame) -> Step {
 
 // Here and below, the caller's return address is at or above `floor`, and `gaps` are those so far.
 fn Walker.fall_back(self, frame: Frame, floor: Boundary, fp: Word?, gaps: [Gap]) -> Step {
+  proved require @falls_back_with(frame, floor, fp, gaps) and @is_in_module(frame.address)
+  claim @is_right_step(Call { frame, gaps: result.gaps }, result.outcome)
+
   @follow_link(frame, floor, fp, gaps) else @scan(frame, floor, fp, gaps)
 }
 
 // Returns none unless `fp` points to a link to an older frame, with a return address above it.
 fn Walker.follow_link(self, frame: Frame, floor: Boundary, fp: Word?, gaps: [Gap]) -> Step? {
+  proved require @falls_back_with(frame, floor, fp, gaps) and @is_in_module(frame.address)
+  claim match result {
+    some(step) => @is_right_step(Call { frame, gaps: step.gaps }, step.outcome)
+    none => @good_link(frame) is none
+  }
+
   // Zero means that no frame has saved a link, though the stack may have a word at that address.
   link = try fp
   if link == 0 or link < floor or not machine.is_aligned(link) { return none }
@@ -171,6 +162,9 @@ fn Walker.follow_link(self, frame: Frame, floor: Boundary, fp: Word?, gaps: [Gap
 }
 
 fn Walker.scan(self, frame: Frame, floor: Boundary, fp: Word?, gaps: [Gap]) -> Step {
+  proved require @falls_back_with(frame, floor, fp, gaps) and @good_link(frame) is none
+  claim @is_right_step(Call { frame, gaps: result.gaps }, result.outcome)
+
   found = @search(floor, @stack.end)
   (slot, call) = found.candidate else return Step { outcome: :lost, gaps: found.after(gaps) }
   Step { outcome: frame.called_from(call, slot, fp, :scan), gaps: found.after(gaps) }

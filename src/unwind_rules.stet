@@ -15,6 +15,15 @@ spec fn Trace.outcome(self, index: Int) -> Outcome {
   if @is_complete { :outermost } else { :lost }
 }
 
+spec fn Walker.is_right_step(self, call: Call, outcome: Outcome) -> Bool {
+  @is_right_outcome(call.frame, outcome)
+    and @are_right_gaps(call.frame, outcome, call.gaps)
+    and match outcome {
+      :caller(caller) => is_caller(@dump, @library, @stack, call.frame, caller)
+      :outermost | :lost => true
+    }
+}
+
 // The frame size decides if it leads anywhere, then a good link, and only then a scan.
 spec fn Walker.is_right_outcome(self, frame: Frame, outcome: Outcome) -> Bool {
   if @slot_by_size(frame) is some(slot) and @leads_anywhere(slot) {
@@ -120,6 +129,14 @@ spec fn Walker.fallback_floor(self, frame: Frame) -> Int {
 
 spec fn Walker.fallback_fp(self, frame: Frame) -> Word? {
   if @trusted_shape(frame) is some(shape) { fp_above(@dump, frame, shape) } else { frame.fp }
+}
+
+// The frame size leads nowhere, and this is what a link or a scan is to go on from.
+spec fn Walker.falls_back_with(self, frame: Frame, floor: Int, fp: Word?, gaps: [Gap]) -> Bool {
+  floor == @fallback_floor(frame) and fp == @fallback_fp(frame) and match @slot_by_size(frame) {
+    some(slot) => not @leads_anywhere(slot) and gaps.size == 1 and @explains(gaps[0], slot)
+    none => gaps.size == 0
+  }
 }
 
 // The address of the link that's to be followed from this frame, if there's one to trust.

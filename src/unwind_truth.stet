@@ -120,16 +120,6 @@ spec fn Walker.has_or_lacks(self, address: Int, value: Int) -> Bool {
 
 // The rest of this file is the proof.
 
-spec fn Walker.is_right_step(self, call: Call, outcome: Outcome) -> Bool {
-  @is_right_outcome(call.frame, outcome)
-    and @are_right_gaps(call.frame, outcome, call.gaps)
-    and if outcome is :caller(caller) {
-      is_caller(@dump, @library, @stack, call.frame, caller)
-    } else {
-      true
-    }
-}
-
 proof fn stays_true(walker: Walker, trace: Trace, real: [RealFrame], index: Int) {
   require walker.is_left_by(real), 0 <= index < trace.calls.size
   require trace.calls[0].frame.matches(real[0])
