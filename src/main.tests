@@ -1,6 +1,7 @@
 // These tests run the real main on a simulated machine.
 import server/scenarios { CommandResult, read_file, read_file_bytes, run_command, write_file }
 import ./dump { Dump }
+import ./envelope
 import ./samples
 import ./symbols
 
@@ -147,5 +148,49 @@ test "group lists the dumps that it could read" with scenarios {
     expect run_command("group out/one.dump two.dump -s out") == CommandResult { stdout }
     expect run_command("group out/one.dump in two.dump -s out")
       == CommandResult { ..failure("skipped in: this isn't a crash dump"), stdout }
+  })
+}
+
+test "a name can't forge a line of a frame, a group or a complaint" with scenarios {
+  with_sample(() => {
+    known = symbols.decode(saved("out/app-a1.sym"))
+    functions = known.functions.map(name => "{name}\n\u{1b}")
+    write_file("out/app-a1.sym", symbols.Symbols { ..known, functions }.encode())
+    write_file("out/a\nb.sym", "")
+
+    ran = run_command(each("show", "group") + " out/one.dump -s out")
+    expect ran.stdout.contains(" load\u{fffd}\u{fffd} at load.c:20 in app\n")
+    expect ran.stderr == "crashdump: skipped out/a\\x0ab.sym: this isn't a symbol file\n"
+  })
+}
+
+test "a file with a right checksum and wrong contents is skipped" with scenarios {
+  with_sample(() => {
+    write_file("odd", envelope.wrap(:dump, "abc"))
+    expect run_command(each("show", "group") + " odd")
+      == failure("skipped odd: this crash dump has contents that aren't valid")
+  })
+}
+
+test "a symbol folder's subfolders aren't searched" with scenarios {
+  with_sample(() => {
+    without = run_command("show out/one.dump")
+    expect run_command("make in -o top/inner").exit_code == 0
+    expect run_command("show out/one.dump -s top") == without
+  })
+}
+
+test "make checks every name before it writes any file" with scenarios {
+  with_tool(() => {
+    write_file("one.dump", samples.modules + samples.dump_text("one", "stop app+0x110"))
+    expect run_command("make one.dump -o .") == failure("one.dump would replace the scenario")
+    expect read_file_bytes("app-a1.sym") is none
+  })
+}
+
+test "make replaces a file whole or not at all" with scenarios {
+  with_sample(() => {
+    write_file("in", two_modules)
+    scenarios.check_all_or_nothing("make in -o out", reads: ["show out/one.dump -s out"])
   })
 }

@@ -114,3 +114,46 @@ test "a report isn't held in memory" {
 
   expect printed > 1000 * name.size
 }
+
+table Code       | words: Str {
+  sized          | "app+0x510"
+  sized_linked   | "app+0x210"
+  only_linked    | "app+0x310 frame 8 linked"
+  in_no_function | "app+0x710 frame 4"
+  no_symbols     | "codec+0x10 frame 4"
+  outside        | "0x50000 frame 0"
+}
+
+type Chain = List<Code> where it.size <= 12
+type Distance = Int where 0 <= it <= 80
+
+test "every frame and gap of a walk is printed, and so is how it ended" (
+  calls: Chain,
+  stop: Code,
+  hole: Distance?,
+) {
+  var text = calls.map(call => "call {call.words};").join("") + "stop {stop.words}"
+  if hole is some(at) { text.add("; omit $sp+{at}..$sp+{at + 6}") }
+  made = samples.sample(text)
+  trace = unwind.walk(made.dump, made.dump.failed_thread(), made.library)
+  printed = lines("d.dump", made.dump, made.library)
+
+  var next = 1 + try printed.find_where(line => line.starts_with("  pc="))
+  for number, call in trace.calls {
+    method = call.frame.found_by.name.replace("_", " ")
+    mark = if call.frame.is_guess { " (guess)" } else { "" }
+    at = place.of(made.dump, made.library, call.frame.address)
+    expect printed[next].words().list().join(" ")
+      == "#{number} 0x{call.frame.address.hex(8)} {method}{mark} {at}"
+
+    for index, gap in call.gaps {
+      expect printed[next + 1 + index].trim()
+        == "calls may be missing: {gap_text(gap, made.dump, made.library)}"
+    }
+
+    next += 1 + call.gaps.size
+  }
+
+  ending = if trace.is_complete { "  end of the stack" } else { "  no caller could be found" }
+  expect printed[next..] == [ending]
+}

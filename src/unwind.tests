@@ -131,6 +131,12 @@ test "an address in no function doesn't hide a likelier call that a link skips" 
     == "20010 registers, (past 10710), (past 10210), main frame_link, end"
 }
 
+// NOTES.md has an open question about this.
+test "a call from outside every module looks like data to a link that passes it" {
+  expect walked("call app+0x110; call 0x50000 frame 8 linked; stop codec+0x10 frame 8")
+    == "20010 registers, main frame_link, end"
+}
+
 test "a link that crosses missing memory says so" {
   expect walked("call app+0x110; call app+0x210; stop codec+0x10 frame 8; omit $sp+8..$sp+12")
     == "20010 registers, (missing 8fdc), main frame_link, end"
