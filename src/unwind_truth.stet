@@ -132,12 +132,9 @@ proof fn stays_true(walker: Walker, trace: Trace, real: [RealFrame], index: Int)
   if not trace.calls[index].frame.is_guess {
     if index == 0 {
       step_is_true(walker, real, 0, trace.calls[0], trace.outcome(0))
-      prove trace.is_true_at(0, real, 0)
     } else {
       stays_true(walker, trace, real, index - 1)
       callee = trace.calls[index - 1]
-      prove walker.is_right_step(callee, trace.outcome(index - 1))
-      prove not callee.frame.is_guess
       prove every depth in 0..real.size {
         if trace.is_true_at(index - 1, real, depth) {
           trace.is_true_at(index, real, walker.next_depth(real, depth, callee.frame))
@@ -191,17 +188,10 @@ proof fn step_is_exact(
 
   prove walker.is_laid_out(real, depth)
 
-  fp_is_nearest_link(walker, real, depth)
   if depth + 1 < real.size { fp_is_nearest_link(walker, real, depth + 1) }
 
   slot = real[depth].return_slot()
   prove walker.leads_anywhere(slot)
-  if walker.shape_of(call.frame) is none {
-    prove walker.good_link(call.frame) == slot - 4
-    prove walker.arrives_at(slot, :frame_link, outcome)
-  } else {
-    prove walker.arrives_at(slot, :frame_size, outcome)
-  }
 }
 
 // A frame size leads to the next call, and a link to the caller of the frame that saved it.
@@ -249,6 +239,5 @@ proof fn fp_is_nearest_link(walker: Walker, real: [RealFrame], depth: Int) {
 
   decreases real.size - depth
 
-  prove walker.is_laid_out(real, depth)
   if depth + 1 < real.size { fp_is_nearest_link(walker, real, depth + 1) }
 }
