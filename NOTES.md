@@ -4,6 +4,8 @@
 - SPEC.md doesn't say what "the same place" is. It's taken to be the place of the failing
   instruction, whatever called it. So failures in one shared routine, such as an abort, make one
   group.
+- SPEC.md doesn't say whether code outside every module can make calls. It's taken that it can't, as
+  such a return address looks like any other number. So a link that passes one gives no warning.
 - SPEC.md leaves the machine, the two file formats and the scenario language to be invented.
   README.md describes the ones that were chosen.
 

@@ -31,9 +31,9 @@ is found by the first of these that works:
 | `scan (guess)` | It's the next word on the stack that could be a return address. It may be stale. |
 
 Every frame below a scanned one is marked `(guess)` too. A line that begins `calls may be missing`
-says where the walk met missing memory or damage, or where a link led past a possible call. A stack
-ends with `end of the stack` if the walk reached its outermost frame, and otherwise with
-`no caller could be found`.
+says why a frame size led nowhere, or where a link or a scan crossed missing memory, or where a link
+led past a possible call in a module. A stack ends with `end of the stack` if the walk reached its
+outermost frame, and otherwise with `no caller could be found`.
 
 ## Groups
 
@@ -84,23 +84,44 @@ In a dump, an ADDRESS, a VALUE or an end of `omit`'s range can be a number or `M
 Proved, for every dump and set of symbols:
 
 - A function, a line or a frame size is only ever taken from symbols whose build identifier equals
-  the module's, and from the range that has the address.
+  the module's. An address gets the function and the line whose ranges have it, whenever there are
+  any.
 - Reading a word gives an answer only if the dump holds all four of its bytes. Every caller comes
   from such a word, inside the thread's own stack, and so does the zero that ends a stack.
-- A frame that says `frame size` or `frame link` is where that size or link leads. Wherever a frame
-  size leads to a return address, that's the next frame.
-- A frame is a guess exactly when it or an earlier one was scanned, and the label for a scan says
-  `(guess)`.
-- A walk always ends, and `show` and `group` never panic, though they can run out of memory.
+- Each frame was found as it says, and by the first method that works: its callee's frame size, then
+  a link that NOTES.md's rules trust, then the nearest plausible word. A walk gives up only if none
+  works, and reaches the end of the stack only if its last frame's size or link leads to the top word.
+- A walk reports a gap wherever a frame size leads nowhere, a link or a scan crosses missing memory,
+  or a link passes a return address into any module. Each gap that it reports is really there.
+- A frame is a guess exactly when it or an earlier one was scanned. Each method's label names that
+  method, and says `(guess)` for a guess.
+- Decoding a file, walking a stack and grouping always end, though no time limit is proved. `show`
+  and `group` never panic, though they can run out of memory, since they hold a whole file.
+- Two addresses have the same place exactly when "Groups" says so. A dump's place is where its failed
+  thread stopped, and its guessed caller is that walk's second frame.
 - Grouping puts each dump that it's given in exactly one group, with all the others that have its
-  place and no more. One instruction of a module is one place, wherever the module was loaded.
+  place and no more, and the largest group comes first.
+
+Proved of the calls that were really made (src/unwind_truth.stet), whatever their locals hold:
+
+- However many symbols or bytes are missing, a frame that isn't a guess is a real call. If a call is
+  skipped between two such frames, or between one and the end of the stack, a gap is reported there.
+- If the stack is all there, and every frame is in a module and has a known size or a link at an
+  address other than zero, the walk gives exactly the calls that were made, with no guesses.
+
+Those two suppose that the stack was laid out as "The machine" says, that no register, return address
+or link was overwritten, that every call was made from a module, and that the symbols' frames are
+right. Otherwise a frame that isn't a guess can be wrong, or skip a call with no warning.
 
 Only tested:
 
-- That a walk gives the calls that were really made, and says so wherever a frame that isn't a guess
-  skips one. Generated call chains, with stale addresses and holes, are compared with their walks.
-- When a link is trusted, and what a scan counts as plausible.
-- That different lines and offsets are different places, and which caller is guessed for a group.
-- Scenarios, writing and reading back the files, finding them, and the printed text.
+- That scenarios lay out stacks as those proofs suppose.
+- That scans find the real calls when there are no stale addresses. A scan passes over a call that's
+  in none of its module's functions, and reports no gap for it.
+- Which calls a gap names when a link passes several, and the order of groups of one size.
+- That every frame, gap and readable dump reaches the printed text, the rest of that text, and that
+  a report is printed without being held in memory.
+- The rest of scenarios, writing and reading back the files, and finding them.
 
-A file's checksum, and its rules such as that ranges don't overlap, are checked whenever it's read.
+A file's checksum, and its rules such as that a table's ranges don't overlap, are checked whenever
+it's read.

@@ -1,4 +1,4 @@
-// What each step of a walk has to find, in the terms that its claims use. These look only at the
+// What each step of a walk has to do, in the terms that its claims use. These look only at the
 // dump and the symbols, and call none of the walk's own code, so that one slip can't change both.
 part of unwind
 
