@@ -92,7 +92,8 @@ Proved, for every dump and set of symbols:
   a link that NOTES.md's rules trust, then the nearest plausible word. A walk gives up only if none
   works, and reaches the end of the stack only if its last frame's size or link leads to the top word.
 - A walk reports a gap wherever a frame size leads nowhere, a link or a scan crosses missing memory,
-  or a link passes a return address into any module. Each gap that it reports is really there.
+  or a link passes a return address into any module. What a gap says about the dump is true,
+  though the call that it names may be stale.
 - A frame is a guess exactly when it or an earlier one was scanned. Each method's label names that
   method, and says `(guess)` for a guess.
 - Decoding a file, walking a stack and grouping always end, though no time limit is proved. `show`
