@@ -100,6 +100,16 @@ test "a skipped call that no function covers is named by its offset" {
   ]
 }
 
+test "a scan that skips a call in no function says so" {
+  made = samples.sample("call app+0x110; call app+0x710 frame 8; stop 0 frame 0")
+  expect lines("d.dump", made.dump, made.library).last_items(4) == [
+    "  #0   0x00000000  registers           0x00000000, outside every module",
+    "       calls may be missing: the scan passes what may be app+0x710 (guess)",
+    "  #1   0x00010110  scan (guess)        main at main.c:10 in app",
+    "  end of the stack",
+  ]
+}
+
 test "a report isn't held in memory" {
   name = "n".repeat(50_000)
   text = samples.modules
