@@ -21,6 +21,7 @@ pub type Gap =
   | missing_memory(Word)  // a return address may be here, but the dump doesn't have it
   | not_code(slot: Word, value: Word)  // what should be the return address isn't one
   | passed_over(Word)  // a frame link led past a possible return address for this call
+  | scanned_past(Word)  // a scan passed one, because this call is in none of its module's functions
 
 // A frame, and the trouble that there was in finding its caller.
 pub data Call { frame: Frame, gaps: List<Gap> }

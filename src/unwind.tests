@@ -24,6 +24,7 @@ fn gap_text(gap: Gap) -> Text {
     :missing_memory(at) => "(missing {at.hex(1)})"
     :not_code(slot, value) => "({value.hex(1)} at {slot.hex(1)})"
     :passed_over(call) => "(past {call.hex(1)})"
+    :scanned_past(call) => "(scanned past {call.hex(1)})"
   }
 }
 

@@ -62,7 +62,7 @@ spec fn Walker.are_right_gaps(self, frame: Frame, outcome: Outcome, gaps: [Gap])
 
   end = @crossing_end(frame, outcome)
   (every gap in gaps { @is_true_gap(frame, end, gap) })
-    and every slot in @fallback_floor(frame)..end { slot % 4 != 0 or @may_cross(frame, slot, gaps) }
+    and every slot in @fallback_floor(frame)..end { slot % 4 != 0 or @may_cross(slot, gaps) }
 }
 
 // A link or a scan crosses the words from the fallback's floor up to this address.
@@ -71,15 +71,15 @@ spec fn Walker.crossing_end(self, frame: Frame, outcome: Outcome) -> Int {
   if outcome is :caller(caller) { caller.sp - 4 } else { @stack.end }
 }
 
-// A hole is reported by its own address or an earlier one. Once a link is known to pass a possible
-// call, that's warning enough.
-spec fn Walker.may_cross(self, frame: Frame, slot: Int, gaps: [Gap]) -> Bool {
+// A hole is reported by its own address or an earlier one, and no possible call is passed in
+// silence. Once a link is known to pass one, that's warning enough for its holes too.
+spec fn Walker.may_cross(self, slot: Int, gaps: [Gap]) -> Bool {
   if any gap in gaps { gap is :passed_over(_) } { return true }
   if @word_at(slot) is none {
     return any gap in gaps { gap is :missing_memory(at) and at <= slot }
   }
 
-  @good_link(frame) is none or not @has_call(slot)
+  not @has_call(slot) or any gap in gaps { gap is :scanned_past(_) }
 }
 
 spec fn Walker.is_true_gap(self, frame: Frame, end: Int, gap: Gap) -> Bool {
@@ -89,6 +89,7 @@ spec fn Walker.is_true_gap(self, frame: Frame, end: Int, gap: Gap) -> Bool {
   match gap {
     :missing_memory(at) => start <= at < end and @word_at(at) is none
     :passed_over(call) => @good_link(frame) is not none and @has_call_between(start, end, call)
+    :scanned_past(call) => @good_link(frame) is none and @has_call_between(start, end, call)
     :outside_stack | :not_code(_, _) => false
   }
 }
@@ -99,7 +100,7 @@ spec fn Walker.explains(self, gap: Gap, slot: Int) -> Bool {
     :outside_stack => not @is_in_stack(slot)
     :missing_memory(at) => @is_in_stack(slot) and at == slot and @word_at(slot) is none
     :not_code(at, value) => @is_in_stack(slot) and at == slot and @word_at(slot) == value
-    :passed_over(_) => false
+    :passed_over(_) | :scanned_past(_) => false
   }
 }
 
