@@ -29,7 +29,7 @@
   holds zero or a higher address in the stack. It's never used for code outside every module, which
   is scanned from.
 - A link that leads past possible return addresses names the first that a scan would take, and the
-  first before that which is in no function.
+  first before that which is in no function. A scan names the first that it passes.
 - If sp is outside the thread's stack, links and scans may use the whole stack.
 - A scan crosses missing memory and says so. It stops only at the top of the thread's stack.
 - `show` prints the failed thread first. `group` prints the largest group first, and otherwise keeps

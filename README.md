@@ -31,9 +31,9 @@ is found by the first of these that works:
 | `scan (guess)` | It's the next word on the stack that could be a return address. It may be stale. |
 
 Every frame below a scanned one is marked `(guess)` too. A line that begins `calls may be missing`
-says why a frame size led nowhere, or where a link or a scan crossed missing memory, or where a link
-led past a possible call in a module. A stack ends with `end of the stack` if the walk reached its
-outermost frame, and otherwise with `no caller could be found`.
+says why a frame size led nowhere, or where a link or a scan crossed missing memory or passed a
+possible call in a module. A stack ends with `end of the stack` if the walk reached its outermost
+frame, and otherwise with `no caller could be found`.
 
 ## Groups
 
@@ -91,9 +91,9 @@ Proved, for every dump and set of symbols:
 - Each frame was found as it says, and by the first method that works: its callee's frame size, then
   a link that NOTES.md's rules trust, then the nearest plausible word. A walk gives up only if none
   works, and reaches the end of the stack only if its last frame's size or link leads to the top word.
-- A walk reports a gap wherever a frame size leads nowhere, a link or a scan crosses missing memory,
-  or a link passes a return address into any module. What a gap says about the dump is true,
-  though the call that it names may be stale.
+- A walk reports a gap wherever a frame size leads nowhere, or a link or a scan crosses missing
+  memory or passes a return address into any module. What a gap says about the dump is true, though
+  the call that it names may be stale.
 - A frame is a guess exactly when it or an earlier one was scanned. Each method's label names that
   method, and says `(guess)` for a guess.
 - Decoding a file, walking a stack and grouping always end, though no time limit is proved. `show`
@@ -117,9 +117,9 @@ right. Otherwise a frame that isn't a guess can be wrong, or skip a call with no
 Only tested:
 
 - That scenarios lay out stacks as those proofs suppose.
-- That scans find the real calls when there are no stale addresses. A scan passes over a call that's
-  in none of its module's functions, and reports no gap for it.
-- Which calls a gap names when a link passes several, and the order of groups of one size.
+- That scans find the real calls when there are no stale addresses. A call that's in none of its
+  module's functions is only named in a gap.
+- Which calls a gap names when a link or a scan passes several, and the order of groups of one size.
 - That every frame, gap and readable dump reaches the printed text, the rest of that text, and that
   a report is printed without being held in memory.
 - The rest of scenarios, writing and reading back the files, and finding them.

@@ -167,8 +167,11 @@ fn Walker.scan(self, frame: Frame, floor: Boundary, fp: Word?, gaps: [Gap]) -> S
   claim @is_right_step(Call { frame, gaps: result.gaps }, result.outcome)
 
   found = @search(floor, @stack.end)
-  (slot, call) = found.candidate else return Step { outcome: :lost, gaps: found.after(gaps) }
-  Step { outcome: frame.called_from(call, slot, fp, :scan), gaps: found.after(gaps) }
+  var all_gaps = found.after(gaps)
+  if found.first_unlikely is some(call) { all_gaps.push(:scanned_past(call)) }
+
+  (slot, call) = found.candidate else return Step { outcome: :lost, gaps: all_gaps }
+  Step { outcome: frame.called_from(call, slot, fp, :scan), gaps: all_gaps }
 }
 
 // Returns `gaps`, followed by any memory that the search missed.
@@ -210,7 +213,9 @@ fn Walker.search(self, start: Boundary, end: Boundary) -> Search {
     start <= at < (result.candidate?.0 else end) and @word_at(at) is none
   }
 
-  claim if result.first_unlikely is some(call) { @has_call_between(start, end, call) }
+  claim if result.first_unlikely is some(call) {
+    @has_call_between(start, result.candidate?.0 else end, call)
+  }
 
   var slot: Int = start.round_up(word_size)
   var first_missing: Word? = none, first_unlikely: Word? = none
@@ -220,7 +225,7 @@ fn Walker.search(self, start: Boundary, end: Boundary) -> Search {
       start <= missing < min(slot, end) and @word_at(missing) is none
     }
 
-    invariant if first_unlikely is some(call) { @has_call_between(start, end, call) }
+    invariant if first_unlikely is some(call) { @has_call_between(start, min(slot, end), call) }
     invariant every at in start..slot { @is_rightly_passed(at, first_missing, first_unlikely) }
 
     if @dump.memory.word(slot) is some(value) {

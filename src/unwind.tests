@@ -63,7 +63,12 @@ test "a scanned frame is a guess, and so is all that follows it" {
 test "a scan passes over what can't be a return address" {
   junk = "write $sp+0 0 app+0x212 app+0x804 app+0 codec+0x1004"
   expect walked("call app+0x110; stop codec+0x10 frame 20; {junk}; register fp 0")
-    == "20010 registers, main scan?, end"
+    == "20010 registers, (scanned past 10800), main scan?, end"
+}
+
+test "a scan that finds nothing still names the first call that it passed" {
+  expect walked("call app+0x720 frame 0; call app+0x710 frame 0; stop 0 frame 0")
+    == "0 registers, (scanned past 10710), lost"
 }
 
 test "a wrong guess doesn't hide the frames under its supposed locals" {
