@@ -103,6 +103,36 @@ test "calls to a null pointer are told apart by their callers" {
     """
 }
 
+test "a null pointer's caller isn't taken for the one above it, if the scan passed it" {
+  threads: List<Str> = [
+    "call app+0x110; stop 0 frame 0",
+    "call app+0x110; call app+0x210; stop 0 frame 0; omit $sp+0..$sp+4",
+    "call app+0x110; call app+0x710 frame 8; stop 0 frame 0",
+    "call app+0x110; call app+0x720 frame 8; stop 0 frame 0",
+  ]
+
+  expect grouped(threads) == """
+    1 dump: 0x00000000, outside every module
+      caller, by scan (guess): main at main.c:10 in app
+      0: bad read
+
+    1 dump: 0x00000000, outside every module
+      calls may be missing: the dump lacks part of the stack
+      caller, by scan (guess): main at main.c:10 in app
+      1: bad read
+
+    1 dump: 0x00000000, outside every module
+      calls may be missing: the scan passes what may be app+0x710, build a1 (guess)
+      caller, by scan (guess): main at main.c:10 in app
+      2: bad read
+
+    1 dump: 0x00000000, outside every module
+      calls may be missing: the scan passes what may be app+0x720, build a1 (guess)
+      caller, by scan (guess): main at main.c:10 in app
+      3: bad read
+    """
+}
+
 expect grouped([]) == ""
 
 // Most of these differ from `on_a_line` or `in_a_function` in just one way.
