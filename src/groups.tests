@@ -133,6 +133,41 @@ test "a null pointer's caller isn't taken for the one above it, if the scan pass
     """
 }
 
+table Caller      | words: Str {
+  on_a_line       | "app+0x210"
+  on_another_line | "app+0x510"
+  on_no_line      | "app+0x410"
+  in_no_function  | "app+0x710 frame 4"
+  also_in_none    | "app+0x720 frame 4"
+  without_symbols | "codec+0x10 frame 4"
+}
+
+type Callers = List<Caller> where it.size <= 3
+type Distance = Int where 0 <= it <= 24
+
+// `callers` starts with the outermost, and `lost_bytes` are left out of the stack from sp up.
+data NullCall { callers: Callers, lost_bytes: Distance }
+
+fn NullCall.thread(self) -> Text {
+  calls = @callers.map(caller => "call {caller.words};").join("")
+  calls + "stop 0 frame 0" + if @lost_bytes > 0 { "; omit $sp+0..$sp+{@lost_bytes}" } else { "" }
+}
+
+test "calls to a null pointer share a group only if one caller made them, or both lack it" (
+  a: NullCall,
+  b: NullCall,
+) {
+  printed = grouped([a.thread()[..], b.thread()[..]])
+  if printed.starts_with("2 dumps") {
+    expect (a.lost_bytes > 0) == (b.lost_bytes > 0)
+    expect a.lost_bytes > 0 or a.callers.last() == b.callers.last()
+  } else {
+    expect a != b
+  }
+
+  expect printed.contains("the dump lacks") == (a.lost_bytes > 0 or b.lost_bytes > 0)
+}
+
 expect grouped([]) == ""
 
 // Most of these differ from `on_a_line` or `in_a_function` in just one way.
