@@ -41,7 +41,10 @@ Two dumps failed in the same place if their failed threads stopped at:
 
 - the same module name, function, file and line, in any build; or
 - where no line is known, the same offset in the same module and build; or
-- outside every module, the same address, with the same guessed caller.
+- outside every module, the same address, with the same guessed caller and the same warnings.
+
+Those warnings begin `calls may be missing`. They say that the scan for the caller crossed missing
+memory, or name the first possible call that it passed.
 
 ## The machine
 
@@ -99,9 +102,10 @@ Proved, for every dump and set of symbols:
 - Decoding a file, walking a stack and grouping always end, though no time limit is proved. `show`
   and `group` never panic, though they can run out of memory, since they hold a whole file.
 - Two addresses have the same place exactly when "Groups" says so. A dump's place is where its failed
-  thread stopped, and its guessed caller is that walk's second frame.
+  thread stopped. Its guessed caller is that walk's second frame, and its warnings are the first
+  frame's gaps.
 - Grouping puts each dump that it's given in exactly one group, with all the others that have its
-  place and no more, and the largest group comes first.
+  place, guessed caller and warnings, and no more. The largest group comes first.
 
 Proved of the calls that were really made (src/unwind_truth.stet), whatever their locals hold:
 

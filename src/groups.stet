@@ -5,8 +5,14 @@ import ./place { Place }
 import ./unwind
 
 // An address outside every module says little, since all calls to a null pointer have the same one.
-// So such a site also has its caller, which can only be found by a scan.
-pub data Site { place: Place, guessed_caller: Place? }
+// So such a site also has its caller, which can only be found by a scan. If that scan passed a
+// possible call or missing memory, the real caller may be there, so those count too.
+pub data Site {
+  place: Place,
+  guessed_caller: Place? = none,
+  passed_call: Place? = none,
+  lacks_memory: Bool = false,
+}
 
 // All that's kept of a dump, so that many can be grouped without being in memory together.
 pub data Crash { name: Text, reason: Text, site: Site }
@@ -18,19 +24,40 @@ pub fn crash_of(name: Str, dump: Dump, library: Library) -> Crash {
   claim terminates
   claim result.name == name and result.reason == dump.reason
   claim result.site.place == place.of(dump, library, failed.registers.pc)
-  claim result.site.place is :outside(_) or result.site.guessed_caller is none
+  claim result.site.place is :outside(_) or result.site == Site { place: result.site.place }
+
+  spec calls = unwind.walk(dump, failed, library).calls
   claim if result.site.place is :outside(_) {
-    match unwind.walk(dump, failed, library).calls.get(1) {
+    match calls.get(1) {
       some(caller) => caller.frame.found_by is :scan
         and result.site.guessed_caller == place.of(dump, library, caller.frame.address)
       none => result.site.guessed_caller is none
     }
   }
 
+  claim if result.site.place is :outside(_) {
+    result.site.lacks_memory == (any gap in calls[0].gaps { gap is :missing_memory(_) })
+      and match result.site.passed_call {
+        some(passed) => any gap in calls[0].gaps {
+          gap is :scanned_past(call) and passed == place.of(dump, library, call)
+        }
+        none => every gap in calls[0].gaps { gap is not :scanned_past(_) }
+      }
+  }
+
   thread = dump.failed_thread()
-  var site = Site { place: place.of(dump, library, thread.registers.pc), guessed_caller: none }
-  if site.place is :outside(_) and unwind.walk(dump, thread, library).calls.get(1) is some(caller) {
-    site.guessed_caller = place.of(dump, library, caller.frame.address)
+  var site = Site { place: place.of(dump, library, thread.registers.pc) }
+  if site.place is :outside(_) {
+    trace = unwind.walk(dump, thread, library)
+    if trace.calls.get(1) is some(caller) {
+      site.guessed_caller = place.of(dump, library, caller.frame.address)
+    }
+
+    gaps = trace.calls[0].gaps
+    site.lacks_memory = gaps.any(gap => gap is :missing_memory(_))
+    if gaps.first_where(gap => gap is :scanned_past(_)) is some(:scanned_past(call)) {
+      site.passed_call = place.of(dump, library, call)
+    }
   }
 
   Crash { name, reason: dump.reason, site }
@@ -68,6 +95,14 @@ pub fn lines(groups: [Group]) -> List<Text> {
   for each in groups {
     if not out.is_empty() { out.push("") }
     out.push("{each.crashes.size.with_noun("dump", "dumps")}: {place_text(each.site.place)}")
+    if each.site.lacks_memory {
+      out.push("  calls may be missing: the dump lacks part of the stack")
+    }
+
+    if each.site.passed_call is some(call) {
+      out.push("  calls may be missing: the scan passes what may be {place_text(call)} (guess)")
+    }
+
     if each.site.guessed_caller is some(caller) {
       out.push("  caller, by scan (guess): {place_text(caller)}")
     }
