@@ -42,3 +42,17 @@ test "a stack has to start and end at multiples of 4" {
   stack = each(Range { start: 7, end: 12 }, Range { start: 8, end: 13 })
   expect decode(file_with(0, [1, 0, 0, 0], stack)) fails envelope.Unreadable.bad_contents(:dump)
 }
+
+// Returns a dump that has a thread on each of these stacks.
+fn file_with_stacks(stacks: [Range]) -> List<u8> {
+  registers = Registers { pc: 0, sp: 0, fp: 0, general: [0; 4] }
+  threads = List.filled_by(stacks.size, id => LooseThread { id, registers, stack: stacks[id] })
+  memory = LooseMemory { pieces: LooseTable { entries: [] } }
+  envelope.wrap(:dump, bytes.encode(LooseDump { threads, memory, failed_index: 0 }))
+}
+
+test "two threads can't have one stack" {
+  expect decode(file_with_stacks([one_word, one_word])) fails envelope.Unreadable.bad_contents(
+    :dump
+  )
+}
