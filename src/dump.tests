@@ -56,3 +56,17 @@ test "two threads can't have one stack" {
     :dump
   )
 }
+
+type WordIndex = Int where 0 <= it <= 16
+type WordCount = Int where 1 <= it <= 4
+type Spans = List<(WordIndex, WordCount)> where 1 <= it.size <= 6
+
+test "a dump is read exactly if no word is in two threads' stacks" (spans: Spans) {
+  stacks = spans.map(((first, count)) => Range { start: 4 * first, end: 4 * (first + count) })
+  file = file_with_stacks(stacks)
+  if any address in 0..80 { stacks.count(stack => stack.has(address)) > 1 } {
+    expect decode(file) fails envelope.Unreadable.bad_contents(:dump)
+  } else {
+    expect decode(file).threads.map(thread => thread.stack) == stacks
+  }
+}
