@@ -128,5 +128,5 @@ Only tested:
   a report is printed without being held in memory.
 - The rest of scenarios, writing and reading back the files, and finding them.
 
-A file's checksum, and its rules such as that a table's ranges don't overlap, are checked whenever
-it's read.
+A file's checksum, and its rules such as that a table's ranges or two threads' stacks don't overlap,
+are checked whenever it's read.

@@ -3,7 +3,7 @@ import bytes { Bytes }
 import ./envelope
 import ./machine { Range, Word }
 import ./memory { Memory }
-import ./range_map { RangeMap }
+import ./range_map { Entry, Overlap, RangeMap }
 import ./symbols { Build }
 
 pub const general_register_count = 4
@@ -24,6 +24,13 @@ pub data Dump {
   reason: Text,
 } where failed_index < threads.size
 
+// Threads on one stack would be given each other's calls, and each would walk all of it again.
+pub fn overlapping_stacks(threads: [Thread]) -> Overlap? {
+  stacks = threads.map(thread => Entry { range: thread.stack, value: thread.id })
+  _ = RangeMap.of(stacks) catch overlap { return overlap }
+  none
+}
+
 pub Dump is Bytes { is_saved = true }
 
 pub fn Dump.failed_thread(self) -> Thread { @threads[@failed_index] }
@@ -34,5 +41,8 @@ pub fn decode(file: [u8]) -> Dump {
   claim terminates
 
   contents = envelope.unwrap(:dump, file)
-  bytes.try_decode<Dump>(contents) else fail envelope.Unreadable.bad_contents(:dump)
+  dump = bytes.try_decode<Dump>(contents) else fail envelope.Unreadable.bad_contents(:dump)
+  if overlapping_stacks(dump.threads) is not none { fail envelope.Unreadable.bad_contents(:dump) }
+
+  dump
 }

@@ -1,6 +1,13 @@
 import ./range_map { Entry }
 
-test "a dump reads back" (dump: Dump) { expect decode(dump.encode()) == dump }
+test "a dump reads back, unless a stack starts inside another" (dump: Dump) {
+  stacks = dump.threads.map(thread => thread.stack)
+  if stacks.any(one => stacks.count(other => other.has(one.start)) > 1) {
+    expect decode(dump.encode()) fails envelope.Unreadable.bad_contents(:dump)
+  } else {
+    expect decode(dump.encode()) == dump
+  }
+}
 
 // These have the same fields as the real types, but none of their rules.
 data LooseTable<T> { entries: List<Entry<T>> }

@@ -2,7 +2,6 @@
 import /src/dump { Dump, Thread }
 import /src/machine { Word }
 import /src/memory { Memory, Piece }
-import /src/range_map { Entry, RangeMap }
 import /src/symbols { Build }
 import ./modules { Definition }
 import ./process { Process }
@@ -38,8 +37,7 @@ pub fn parse(section: Section, definitions: Map<Build, Frozen<Definition>>) -> (
   }
 
   [(failed_index, reason)] = faults else fail head.mistake("a dump needs exactly one fault")
-  stacks = all_threads.map(thread => Entry { range: thread.stack, value: thread.id })
-  _ = RangeMap.of(stacks) catch overlap { fail head.overlap("stacks", overlap) }
+  if dump.overlapping_stacks(all_threads) is some(overlap) { fail head.overlap("stacks", overlap) }
   held = Memory.of(pieces) catch overlap { fail head.overlap("pieces of memory", overlap) }
   (
     name,
