@@ -122,6 +122,13 @@ test "a symbol file that can't be read is skipped, but a missing one stops the r
   })
 }
 
+test "a symbol path that goes through a file doesn't exist either" with scenarios {
+  with_sample(() => {
+    expect run_command("show out/one.dump -s in/app-a1.sym")
+      == failure("in/app-a1.sym: no such file or folder")
+  })
+}
+
 test "symbol files that disagree about a build stop the run" with scenarios {
   with_sample(() => {
     write_file("other", samples.modules.replace("load.c", "other.c"))
