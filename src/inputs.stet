@@ -36,12 +36,11 @@ pub fn Inputs.with_symbols(sources: [cli.File]) -> Inputs {
 }
 
 fn symbol_files(source: cli.File) -> List<(Text, Path)> {
-  names = io.list_names(source.path()) catch io.Error { reason: :not_folder, .. } {
-    return [(source.text(), source.path())]
-  }
+  found = io.stat(source.path()) else fail io.error(source.path(), :missing)
+  if found.kind is not :folder { return [(source.text(), source.path())] }
 
   var files = List<(Text, Path)>()
-  for name in names {
+  for name in io.list_names(source.path()) {
     if name.ends_with(".sym") {
       files.push(("{source.text().trim_suffix("/")}/{name}", "{source.path()}/{name}"))
     }
