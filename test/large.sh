@@ -1,6 +1,6 @@
 #!/bin/sh
-# Runs a deep stack, a long scan, a huge hole, many dumps and a huge report through the built
-# program, $PROGRAM.
+# Runs a deep stack, a long scan, a huge hole, many dumps, a huge report and a huge file through
+# the built program, $PROGRAM.
 set -eu
 
 awk 'BEGIN {
@@ -46,3 +46,12 @@ awk 'BEGIN {
 }' > scenario
 "$PROGRAM" make scenario --out made > /dev/null
 test "$("$PROGRAM" show made/long.dump | grep -c ' scan (guess) ')" = 20000
+
+# A file that's larger than memory, and isn't a dump, is skipped like any other. It has no blocks.
+dd if=/dev/null of=core bs=1048576 seek=1000000 2> /dev/null
+code=0
+"$PROGRAM" group core made/many0.dump > groups 2> complaints || code=$?
+rm core
+test "$code" = 1
+test "$(cat complaints)" = "crashdump: skipped core: this isn't a crash dump"
+grep -q '^1 dump: ' groups
