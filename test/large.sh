@@ -47,11 +47,24 @@ awk 'BEGIN {
 "$PROGRAM" make scenario --out made > /dev/null
 test "$("$PROGRAM" show made/long.dump | grep -c ' scan (guess) ')" = 20000
 
-# A file that's larger than memory, and isn't a dump, is skipped like any other. It has no blocks.
-dd if=/dev/null of=core bs=1048576 seek=1000000 2> /dev/null
-code=0
-"$PROGRAM" group core made/many0.dump > groups 2> complaints || code=$?
-rm core
-test "$code" = 1
-test "$(cat complaints)" = "crashdump: skipped core: this isn't a crash dump"
-grep -q '^1 dump: ' groups
+# A file of the wrong kind is skipped like any other, even if it's larger than memory.
+# This takes its first bytes, the kind that's wanted, and the arguments that lead to it.
+expect_skipped() {
+  printf %s "$1" > huge/file.sym
+  dd if=/dev/null of=huge/file.sym bs=1048576 seek=1000000 2> /dev/null  # a hole, with no blocks
+  for command in show group; do
+    code=0
+    "$PROGRAM" $command $3 made/many0.dump > printed 2> complaints || code=$?
+    test "$code" = 1 || { echo "$command $3 exited with $code"; exit 1; }
+    test "$(cat complaints)" = "crashdump: skipped huge/file.sym: this isn't a $2"
+    "$PROGRAM" $command made/many0.dump | diff - printed
+  done
+}
+
+mkdir huge
+trap 'rm -r huge' EXIT
+for start in '' CDM CSYM; do expect_skipped "$start" 'crash dump' huge/file.sym; done
+for start in '' CSY CDMP; do
+  expect_skipped "$start" 'symbol file' '--symbols huge/file.sym'
+  expect_skipped "$start" 'symbol file' '--symbols huge'
+done
