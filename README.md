@@ -100,7 +100,8 @@ Proved, for every dump and set of symbols:
 - A frame is a guess exactly when it or an earlier one was scanned. Each method's label names that
   method, and says `(guess)` for a guess.
 - Decoding a file, walking a stack and grouping always end, though no time limit is proved. `show`
-  and `group` never panic, though they can run out of memory, since they hold a whole file.
+  and `group` never panic, though they can run out of memory, since they hold a whole file once its
+  first four bytes are right.
 - Two addresses have the same place exactly when "Groups" says so. A dump's place is where its failed
   thread stopped. Its guessed caller is that walk's second frame, and its warnings are the first
   frame's gaps.

@@ -19,7 +19,7 @@ pub Unreadable is Shown {
   }
 }
 
-const magic_size = 4
+pub const magic_size = 4
 const checksum_size = 4
 
 pub fn wrap(kind: Kind, contents: [u8]) -> List<u8> {
@@ -28,8 +28,13 @@ pub fn wrap(kind: Kind, contents: [u8]) -> List<u8> {
   file
 }
 
+// This needs only the file's first `magic_size` bytes.
+pub fn check_kind(kind: Kind, start: [u8]) {
+  if not start.starts_with(kind.magic) { fail Unreadable.wrong_kind(kind) }
+}
+
 pub fn unwrap(kind: Kind, file: [u8]) -> [u8] {
-  if not file.starts_with(kind.magic) { fail Unreadable.wrong_kind(kind) }
+  check_kind(kind, file)
 
   end = file.size - checksum_size
   if end < magic_size or file.le32(end) != crc.crc32(0, file[..end]) {

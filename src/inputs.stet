@@ -17,7 +17,7 @@ pub fn Inputs.with_symbols(sources: [cli.File]) -> Inputs {
   var inputs = Inputs { library: Library.new() }, origins = Map<Build, Text>()
   for source in sources {
     for (name, path) in symbol_files(source) {
-      found = symbols.decode(io.read(path)) catch e {
+      found = symbols.decode(read_file(:symbols, path)) catch e {
         inputs.skip(name, match e {
           io.Error(error) => "{error.reason}"
           envelope.Unreadable(reason) => "{reason}"
@@ -51,7 +51,7 @@ fn symbol_files(source: cli.File) -> List<(Text, Path)> {
 
 // Returns none if the file was skipped.
 pub fn Inputs.read_dump(edit self, file: cli.File) -> Dump? {
-  dump.decode(io.read(file.path())) catch e {
+  dump.decode(read_file(:dump, file.path())) catch e {
     @skip(file.text(), match e {
       io.Error(error) => "{error.reason}"
       envelope.Unreadable(reason) => "{reason}"
@@ -59,6 +59,14 @@ pub fn Inputs.read_dump(edit self, file: cli.File) -> Dump? {
 
     return none
   }
+}
+
+// A file of another kind may be too large for memory, so it's refused by its first bytes.
+fn read_file(kind: envelope.Kind, path: Path) -> List<u8> {
+  var reader = io.reader(path)
+  _ = reader.fill(envelope.magic_size)
+  envelope.check_kind(kind, reader.buffered())
+  reader.read_all()
 }
 
 fn Inputs.skip(edit self, name: Str, reason: Str) {
