@@ -1,18 +1,40 @@
 #!/bin/sh
-# Checks that the built program, $PROGRAM, doesn't pay for a long build identifier at every frame.
-# Each run needs under a second, and would take minutes if it did.
+# Checks that the built program, $PROGRAM, doesn't pay for a long build identifier at every frame,
+# gap or thread. Each run needs about a second, and would take minutes if it did.
 set -eu
 
 awk 'BEGIN {
+  count = 200000
   for (i = 0; i < 30; i++) printf "module other%d %02x size 4\nfunction 0..4 f\n", i, i
   for (build = "ab"; length(build) < 32000000; build = build build);
   print "module app " build " size 256"
 
-  print "dump scanned\nload app " build " at 0x1000\nthread 1 stack 0x10000..0x1000000"
-  for (i = 0; i < 200000; i++) print "call app+16 frame 0"
+  opening = "\nload app " build " at 0x1000\nthread 0 stack 0x1000000..0x2000000"
+  print "dump scanned" opening
+  for (i = 0; i < count; i++) print "call app+16 frame 0"
   print "stop 0 frame 0\nfault bad jump"
+
+  print "dump passed" opening
+  for (i = 0; i < count; i++) print "call app+16 frame 4 linked\ncall app+32 frame 0"
+  print "stop 0 frame 0\nfault bad jump"
+
+  print "dump threads" opening "\nstop app+16 frame 0\nfault bad read"
+  for (i = 1; i <= count; i++) {
+    print "thread " i " stack " i * 4 ".." i * 4 + 4 "\nstop app+32 frame 0"
+  }
 }' > scenario
 "$PROGRAM" make scenario --out made > /dev/null
 
-timeout 30 "$PROGRAM" group made/scanned.dump --symbols made > printed
-grep -q '^  caller, by scan (guess): app+0x10, build abab' printed
+# This takes a command, a dump, a pattern, and how many lines have to match it.
+expect_quick() {
+  for symbols in '' '--symbols made'; do
+    timeout 30 "$PROGRAM" $1 made/$2.dump $symbols > printed || { echo "$1 $2: exit $?"; exit 1; }
+    test "$(grep -c "$3" printed)" = $4
+  done
+}
+
+expect_quick show scanned ' scan (guess) .* app+0x10$' 200000
+expect_quick show passed ' the link passes what may be app+0x10 \| app+0x20$' 400000
+expect_quick show threads ' registers .* app+0x20$' 200000
+expect_quick group scanned '^  caller, by scan (guess): app+0x10, build abab' 1
+expect_quick group passed '^  caller, by scan (guess): app+0x20, build abab' 1
