@@ -5,8 +5,9 @@ import ./machine { Word }
 import ./range_map { RangeMap }
 import ./symbols { Build, FrameShape, SourceLine, Symbols }
 
-pub type Library { by_build: Map<Build, Symbols> = Map() }
+pub type Library { by_build: Map<Build, Symbols> = Map(), longest_id: Size = 0 }
   claim every build, symbols in @by_build { symbols.build == build }
+  claim every build, _ in @by_build { build.id.size <= @longest_id }
 
 // Two symbol files say different things about one build, so one of them is wrong.
 pub data Conflict { build: Build }
@@ -21,7 +22,15 @@ pub fn Library.add(edit self, take symbols: Symbols) {
 
   build = symbols.build
   if @by_build.get(build) is some(had) and had != symbols { fail Conflict { build } }
+  @longest_id = max(@longest_id, build.id.size)
   @by_build[build] = symbols
+}
+
+// This runs for every frame, so it doesn't hash an identifier that's too long to match.
+fn Library.symbols_of(self, build: Build) -> read Symbols? {
+  claim result == @by_build.get(build)
+
+  if build.id.size > @longest_id { none } else { @by_build.get(build) }
 }
 
 pub fn Library.has(self, build: Build) -> Bool { @by_build.has(build) }
@@ -65,7 +74,7 @@ pub fn Library.locate(self, modules: RangeMap<Module>, address: Int) -> Location
   Location {
     module: loaded.value,
     offset: address - loaded.range.start,
-    symbols: @by_build.get(loaded.value.build),
+    symbols: @symbols_of(loaded.value.build),
   }
 }
 

@@ -11,7 +11,7 @@ fn symbols_of(name: Str, build: Str, function: Str = "main") -> Symbols {
 
 // Build 00a1 of app is loaded at 0x1000.
 fn app_loaded() -> RangeMap<Module> {
-  module = Module { name: "app", build: Build { id: [0x00, 0xa1] } }
+  module = Module { name: "app", build: Build { id: Frozen.of([0x00, 0xa1]) } }
   RangeMap.of([
     range_map.Entry { range: machine.Range { start: 0x1000, end: 0x1100 }, value: module },
   ])

@@ -6,7 +6,8 @@ import ./envelope
 import ./machine { Word }
 import ./range_map { RangeMap }
 
-pub data Build { id: List<u8> } where id.size > 0
+// An identifier can have any length, and goes into the place of every frame, so copies share it.
+pub data Build { id: Frozen<List<u8>> } where id.size > 0
 
 pub Build is Bytes
 

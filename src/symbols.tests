@@ -9,7 +9,7 @@ data LooseShape { size: Int, is_linked: Bool }
 
 data LooseSymbols is Bytes {
   module_name: Text = "app",
-  build: Build = Build { id: [1] },
+  build: Build = Build { id: Frozen.of([1]) },
   functions: LooseTable<Text> = LooseTable { entries: [] },
   lines: LooseTable<SourceLine> = LooseTable { entries: [] },
   frames: LooseTable<LooseShape>,

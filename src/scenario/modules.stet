@@ -61,7 +61,7 @@ pub fn read_build(edit line: Statement) -> Build {
   id = line.hex("a build identifier")
   if id.is_empty() { panic("a word has at least one digit") }
 
-  Build { id }
+  Build { id: Frozen.of(id) }
 }
 
 // SIZE [linked]
