@@ -117,7 +117,8 @@ Proved of the calls that were really made (src/unwind_truth.stet), whatever thei
 
 Those two suppose that the stack was laid out as "The machine" says, that no register, return address
 or link was overwritten, that every call was made from a module, and that the symbols' frames are
-right. Otherwise a frame that isn't a guess can be wrong, or skip a call with no warning.
+right. The stack may have overflowed, if only the innermost frame's locals are below it. Otherwise a
+frame that isn't a guess can be wrong, or skip a call with no warning.
 
 Only tested:
 

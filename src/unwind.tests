@@ -181,6 +181,17 @@ test "a link still works when sp is garbage" {
     == "load registers, (outside), (missing 8000), main frame_link, end"
 }
 
+test "a frame whose locals overflowed the stack still leads to its caller" {
+  (stop, expected) = each(
+    ("app+0x210 frame 4 linked", "load registers, main frame_size, end"),
+    ("codec+0x10 frame 4 linked", "20010 registers, main frame_link, end"),
+  )
+
+  // The frame's link is the stack's last word, and its other 12 bytes are below that.
+  expect walked("call app+0x110; stop {stop}; register sp 0x7ff4", stack: "0x8000..0x8014")
+    == expected
+}
+
 // The tests below compare a walk with the calls that were really made.
 
 type Code = sized | sized_at_run_time | in_no_function | without_symbols

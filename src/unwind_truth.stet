@@ -87,7 +87,8 @@ spec fn Frame.is_exactly(self, real: RealFrame) -> Bool {
 }
 
 // Whether these calls, innermost first, left this stack. Each was made from a module, and nothing
-// has overwritten a return address or a link. Any symbols give the frames' real shapes.
+// has overwritten a return address or a link. Any symbols give the frames' real shapes. After an
+// overflow, the innermost frame's locals may reach below the stack.
 spec fn Walker.is_left_by(self, real: [RealFrame]) -> Bool {
   real.size > 0 and every depth in 0..real.size { @is_laid_out(real, depth) }
 }
@@ -98,7 +99,7 @@ spec fn Walker.is_laid_out(self, real: [RealFrame], depth: Int) -> Bool {
   caller = real.get(depth + 1)
   return_address = if caller is some(known) { known.address + 4 } else { 0 }
   callers_fp = caller?.fp else 0
-  @stack.start <= frame.sp
+  @stack.start <= (if frame.shape.is_linked { slot - 4 } else { slot })
     and frame.sp % 4 == 0
     and slot + 4 == (if caller is some(known) { known.sp } else { @stack.end })
     and (caller is none or (return_address % 4 == 0 and @is_in_module(return_address - 4)))
