@@ -5,7 +5,13 @@
   instruction, whatever called it. So failures in one shared routine, such as an abort, make one
   group.
 - SPEC.md doesn't say whether code outside every module can make calls. It's taken that it can't, as
-  such a return address looks like any other number. So a link that passes one gives no warning.
+  such a return address looks like any other number. So a link or a scan that passes one gives no
+  warning, and a frame size that leads to one says that it isn't a return address. The alternative
+  is for dumps to list such code, as they do modules.
+- SPEC.md sets no limit on the size of a file, a name or a build identifier, so there's none. That
+  leaves an exception to rule 5: a file that starts as the right kind, and doesn't fit in memory,
+  ends the run. And every frame takes time for the length of its names, and at worst for that of the
+  symbol files' longest build identifier. The alternative is to skip files that are over set limits.
 - SPEC.md leaves the machine, the two file formats and the scenario language to be invented.
   README.md describes the ones that were chosen.
 
@@ -21,7 +27,9 @@
 ## Other rules
 - Symbols match by build identifier alone, whatever the file or the module is called.
 - A dump or symbol file that can't be read is reported and skipped, and the run exits with 1. A
-  `--symbols` path that doesn't exist stops the run, and so do two files that disagree about a build.
+  `--symbols` path that doesn't exist stops the run, and so do two files that disagree about a build,
+  even if only on its module's name, or if no dump has that build.
+- A dump in which two threads' stacks overlap can't be read.
 - A `--symbols` folder's subfolders aren't searched, and a link that leads out of it isn't followed.
 - A return address has to be a multiple of 4, and come right after an instruction in a module. For
   a scan, that instruction also has to be in a function if the module has symbols.

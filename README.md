@@ -12,6 +12,8 @@ Build it with `stet build`, which writes tmp/main. Then:
 
 `--symbols` takes a symbol file or a folder of .sym files, and can be repeated. The exit code is 1
 if a file couldn't be read or written, or a scenario has a mistake, and 2 for a wrong command line.
+It's 101 if standard output couldn't be written, 141 if that's a closed pipe, and 102 if memory ran
+out.
 
 ## Reading a stack
 
@@ -128,6 +130,8 @@ Only tested:
 - Which calls a gap names when a link or a scan passes several, and the order of groups of one size.
 - That every frame, gap and readable dump reaches the printed text, the rest of that text, and that
   a report is printed without being held in memory.
+- That a huge file of the wrong kind is skipped, and that a long build identifier in a dump doesn't
+  slow down each frame.
 - The rest of scenarios, writing and reading back the files, and finding them.
 
 A file's checksum, and its rules such as that a table's ranges or two threads' stacks don't overlap,
