@@ -1,17 +1,6 @@
 # Notes
 
 ## Open questions
-- SPEC.md doesn't say what "the same place" is. It's taken to be the place of the failing
-  instruction, whatever called it. So failures in one shared routine, such as an abort, make one
-  group.
-- SPEC.md doesn't say whether code outside every module can make calls. It's taken that it can't, as
-  such a return address looks like any other number. So a link or a scan that passes one gives no
-  warning, and a frame size that leads to one says that it isn't a return address. The alternative
-  is for dumps to list such code, as they do modules.
-- SPEC.md sets no limit on the size of a file, a name or a build identifier, so there's none. That
-  leaves an exception to rule 5: a file that starts as the right kind, and doesn't fit in memory,
-  ends the run. And every frame takes time for the length of its names, and at worst for that of the
-  symbol files' longest build identifier. The alternative is to skip files that are over set limits.
 - SPEC.md leaves the machine, the two file formats and the scenario language to be invented.
   README.md describes the ones that were chosen.
 
@@ -22,9 +11,24 @@
 3. Memory that the dump doesn't hold is never read as zeros, or as anything else.
 4. If the symbols and the stack are all there, I get exactly the calls that were made.
 5. No dump or symbol file, however damaged, crashes the reader or keeps it walking forever.
-6. Two dumps share a group exactly when they failed in the same place, and no dump is left out.
+6. Two dumps share a group exactly when they failed in the same place, with the same doubts. A dump
+   that's blamed on a caller of the shared routines counts as having failed there.
+7. Whatever the lists of shared routines say, every readable dump is in exactly one group.
+8. A blamed dump whose group has no guess and no warning is under the innermost real call that isn't
+   shared, on README.md's suppositions about real calls.
 
 ## Other rules
+- Calls made from outside every module needn't be found, as such a return address looks like any
+  other number. A link or a scan that passes one gives no warning, and a frame size that leads to
+  one says that it isn't a return address.
+- There's no limit on the size of a file, a name or a build identifier. That leaves an exception to
+  rules 5 and 7: a file that starts as the right kind, and doesn't fit in memory, ends the run. And
+  every frame takes time for the length of its names, and at worst for that of the symbol files'
+  longest build identifier.
+- Lists of shared routines are read before any other file. A list has to be UTF-8, and only its
+  first bad line is reported.
+- A list's names, and a blamed dump's warnings, are compared as they're printed, with U+FFFD for each
+  control character.
 - Symbols match by build identifier alone, whatever the file or the module is called.
 - A dump or symbol file that can't be read is reported and skipped, and the run exits with 1. A
   `--symbols` path that doesn't exist stops the run, and so do two files that disagree about a build,
