@@ -1,0 +1,57 @@
+// The shared routines, such as abort, that many unrelated bugs pass through.
+import printf
+import ./place { Place }
+import ./scenario/statement
+
+pub type Routines { modules: Patterns = Patterns {}, functions: Patterns = Patterns {} }
+
+// Every frame may be looked up among thousands of these, so a name is only tried once for each size
+// of prefix.
+type Patterns {
+  names: Set<List<u8>> = Set(),
+  prefixes: Set<List<u8>> = Set(),
+  prefix_sizes: Set<Size> = Set(),
+}
+
+pub fn Routines.new() -> Routines { Routines {} }
+
+// Each line is `module NAME` or `function NAME`.
+pub fn Routines.add_list(edit self, text: Str) {
+  for each_statement in statement.parse(text) {
+    var line = copy each_statement
+    match line.keyword {
+      "module" => @modules.add(as_printed(line.remainder("a module's name")))
+      "function" => @functions.add(as_printed(line.remainder("a function's name")))
+      else => fail line.out_of_place("module or function")
+    }
+  }
+}
+
+pub fn Routines.has(self, at: Place) -> Bool {
+  match at {
+    :source(module_name, function, _) => @has_either(module_name, function)
+    :code(module, function, _) => @has_either(module.name, function)
+    :outside(_) => false
+  }
+}
+
+fn Routines.has_either(self, module_name: Str, function: Text?) -> Bool {
+  @modules.has(as_printed(module_name))
+    or (function is some(name) and @functions.has(as_printed(name)))
+}
+
+// A name that's copied from a report has to match, even if it had a control character.
+fn as_printed(name: Str) -> Text { printf.replace_control_chars(name) }
+
+fn Patterns.add(edit self, pattern: [u8]) {
+  if pattern.strip_suffix("*") is some(prefix) {
+    @prefixes.add(prefix)
+    @prefix_sizes.add(prefix.size)
+  } else {
+    @names.add(pattern)
+  }
+}
+
+fn Patterns.has(self, name: [u8]) -> Bool {
+  @names.has(name) or @prefix_sizes.any(size => size <= name.size and @prefixes.has(name[..size]))
+}
