@@ -8,6 +8,7 @@ import system
 import ./groups
 import ./inputs { Inputs }
 import ./report
+import ./routines { Routines }
 import ./scenario/scenario
 
 // Rebuilds call stacks from crash dumps and symbol files.
@@ -26,11 +27,13 @@ data Destination {
 
 data Lookup {
   symbols: List<cli.File>,  // a symbol file, or a folder of .sym files
+  // a list of shared routines, whose callers are blamed for failures in them
+  shared: List<cli.File>,
 }
 
 Options is cli.Cli { command as "COMMAND" }
 Destination is cli.Cli { out as "-o --out FOLDER" }
-Lookup is cli.Cli { symbols as "-s --symbols PATH" }
+Lookup is cli.Cli { symbols as "-s --symbols PATH", shared as "--shared FILE" }
 
 // Ends the run.
 data Failure { message: Text }
@@ -60,15 +63,29 @@ fn make(source: cli.File, out: cli.File) -> u8 {
   exit_ok
 }
 
+// Returns none if there are no lists, which isn't the same as empty ones.
+fn read_shared(lists: [cli.File]) -> Routines? {
+  if lists.is_empty() { return none }
+
+  var shared = Routines.new()
+  for list in lists {
+    text = io.read_text(list.path())
+    shared.add_list(text) catch mistake { fail Failure { message: "{list.text()}: {mistake}" } }
+  }
+
+  shared
+}
+
 fn show(files: [cli.File], lookup: Lookup) -> u8 {
   claim never panics
 
+  shared = read_shared(lookup.shared)
   var input = Inputs.with_symbols(lookup.symbols), is_first = true
   for file in files {
     dump = input.read_dump(file) else continue
     if not is_first { Console.print("") }
     is_first = false
-    report.write(file.text(), dump, input.library, print_line)
+    report.write(file.text(), dump, input.library, shared, print_line)
   }
 
   if input.has_skipped { exit_failed } else { exit_ok }

@@ -201,3 +201,156 @@ test "make replaces a file whole or not at all" with scenarios {
     scenarios.check_all_or_nothing("make in -o out", reads: ["show out/one.dump -s out"])
   })
 }
+
+// The tests below are about --shared.
+
+const libc_and_app = """
+  module libc c1 size 0x1000
+    function 0x0..0x100 abort
+    line 0x0..0x100 abort.c:5
+    frame 0x0..0x100 8 linked
+    function 0x100..0x200 memcpy
+    line 0x100..0x200 memcpy.c:7
+    frame 0x100..0x200 0
+    function 0x200..0x300 qsort
+    line 0x200..0x300 qsort.c:9
+    frame 0x200..0x300 16 linked
+  module libc c2 size 0x1000
+  module app a1 size 0x1000
+    function 0x0..0x100 main
+    line 0x0..0x100 main.c:10
+    frame 0x0..0x100 8 linked
+    function 0x100..0x200 save
+    line 0x100..0x200 save.c:20
+    frame 0x100..0x200 16 linked
+    function 0x200..0x300 load
+    line 0x200..0x300 load.c:30
+    frame 0x200..0x300 16 linked
+    function 0x300..0x400 check_failed
+    line 0x300..0x400 check.c:40
+    frame 0x300..0x400 8 linked
+    function 0x400..0x500 operator new
+    line 0x400..0x500 new.c:50
+    frame 0x400..0x500 8 linked
+  module app a2 size 0x1000
+    function 0x0..0x100 main
+    line 0x0..0x100 main.c:10
+    frame 0x0..0x100 8 linked
+    function 0x500..0x600 save
+    line 0x500..0x600 save.c:20
+    frame 0x500..0x600 24 linked
+
+  """
+
+// Each line has a dump's name, its builds of libc and app, and its threads' statements.
+const libc_dumps = """
+  a c1 a1: call app+0x10; call app+0x110; stop libc+0x10; fault abort
+  b c1 a1: call app+0x10; call app+0x210; call app+0x310; stop libc+0x10; fault abort; thread 2 stack 0x6000..0x7000; call app+0x10; stop libc+0x110
+  c c1 a2: call app+0x10; call app+0x520; stop libc+0x110; fault bad write
+  d c1 a1: call app+0x10; stop app+0x120; fault bad read
+  e c1 a1: call app+0x10; call app+0x210; stop app+0x410; fault out of memory
+  f c2 a1: call app+0x10; call app+0x110; stop libc+0x10 frame 8 linked; fault abort
+  g c2 a1: call app+0x10; call app+0x110; stop libc+0x110 frame 0; fault bad write
+  h c2 a1: call app+0x10; call app+0x210; stop libc+0x110 frame 0; fault bad write
+  i c2 a1: call app+0x10; call app+0x110; stop libc+0x120 frame 0; fault bad read
+  j c2 a1: call app+0x10; call app+0x110; stop libc+0x110 frame 0; fault bad write; register fp 0
+  k c1 a1: call app+0x10; call app+0x110; stop libc+0x110; fault bad write; omit $sp+0..$sp+4
+  l c1 a1: call app+0x10; call app+0x110; stop libc+0x110; fault bad write; write $sp+0 0x41414141
+  m c1 a1: call app+0x10; call app+0x110; call libc+0x210; stop 0 frame 0; fault bad jump
+  n c1 a1: call app+0x10; call app+0x110; stop 0 frame 0; fault bad jump
+  o c1 a1: call libc+0x210; stop libc+0x10; fault abort
+  p c1 a1: call libc+0x210; stop 0 frame 0; fault bad jump
+  q c2 a1: call app+0x10; call app+0x110; call libc+0x210 frame 0; stop libc+0x110 frame 0; fault bad read
+  """
+
+// Starts with those dumps and their symbols in o/, and with two lists.
+fn with_lists(scene: fn()) {
+  var text: Text = libc_and_app
+  for row in libc_dumps.lines() {
+    (head, some(lines)) = row.cut(':') else panic("a row has a colon")
+    [name, libc, app] = head.words().list() else panic("a row starts with three words")
+    text.add("dump {name}\nload libc {libc} at 0x10000\nload app {app} at 0x20000\n")
+    text.add("thread 1 stack 0x8000..0x9000\n{lines.replace(";", "\n")}\n")
+  }
+
+  with_tool(() => {
+    write_file("s.txt", text)
+    write_file("system.txt", "# The system's library\nmodule libc\n")
+    write_file("ours.txt", "function check_*   # every check\n\n  function operator new\n")
+    expect run_command("make s.txt --out o").exit_code == 0
+    scene()
+  })
+}
+
+// Runs a command on the dumps that `names` has a letter for.
+fn run_on(command: Str, names: Str, options: Str) -> CommandResult {
+  dumps = names.char_list().map(name => "o/{name}.dump").join(" ")
+  run_command("{command} {dumps} --symbols o {options}")
+}
+
+test "show says which frame of the failed thread is blamed" with scenarios {
+  stdout = """
+    o/b.dump: abort, in thread 1
+
+    Modules
+      0x00010000  libc, build c1: symbols match
+      0x00020000  app, build a1: symbols match
+
+    Thread 1 (failed)
+      pc=0x00010010 sp=0x00008fc8 fp=0x00008fcc r0=0x00000000 r1=0x00000000 r2=0x00000000 r3=0x00000000
+      #0   0x00010010  registers           abort at abort.c:5 in libc
+      #1   0x00020310  frame size          check_failed at check.c:40 in app
+      #2   0x00020210  frame size          load at load.c:30 in app
+      #3   0x00020010  frame size          main at main.c:10 in app
+      end of the stack
+      blamed: #2
+
+    Thread 2
+      pc=0x00010110 sp=0x00006ff0 fp=0x00006ff8 r0=0x00000000 r1=0x00000000 r2=0x00000000 r3=0x00000000
+      #0   0x00010110  registers           memcpy at memcpy.c:7 in libc
+      #1   0x00020010  frame size          main at main.c:10 in app
+      end of the stack
+
+    o/o.dump: abort, in thread 1
+
+    Modules
+      0x00010000  libc, build c1: symbols match
+      0x00020000  app, build a1: symbols match
+
+    Thread 1 (failed)
+      pc=0x00010010 sp=0x00008fe0 fp=0x00008fe4 r0=0x00000000 r1=0x00000000 r2=0x00000000 r3=0x00000000
+      #0   0x00010010  registers           abort at abort.c:5 in libc
+      #1   0x00010210  frame size          qsort at qsort.c:9 in libc
+      end of the stack
+      blamed: #0
+
+    """
+
+  with_lists(() => {
+    expect run_on("show", "bo", "--shared system.txt --shared ours.txt") == CommandResult { stdout }
+  })
+}
+
+test "an empty list still makes show say so" with scenarios {
+  with_lists(() => {
+    write_file("empty.txt", "")
+    stdout = run_on("show", "a", "").stdout + "  blamed: #0\n"
+    expect run_on("show", "a", "--shared empty.txt") == CommandResult { stdout }
+  })
+}
+
+test "a list that's wrong or can't be read stops the run" with scenarios {
+  with_lists(() => {
+    write_file("bad.txt", "module libc\n\nroutine abort\n")
+    write_file("latin.txt", concat(["function caf", [u8(0xe9)]]))
+    for (list, message) in [
+      ("bad.txt", "line 3: expected module or function, but found 'routine'"),
+      ("absent.txt", "no such file or folder"),
+      ("latin.txt", "it isn't UTF-8 text"),
+      ("o", "it's a folder"),
+    ] {
+      expect run_on("show", "a", "--shared system.txt --shared {list}")
+        == failure("{list}: {message}")
+    }
+  })
+}

@@ -1,13 +1,15 @@
 // Describes one dump: why it failed, its modules, and each thread's calls. Names from the files
 // appear as they are, so a line has to be made safe before it goes to a terminal.
+import ./blame
 import ./dump { Dump, Module, Registers }
 import ./library { Library }
 import ./machine { word_text }
 import ./place
+import ./routines { Routines }
 import ./unwind { Frame, Gap, Method, Trace }
 
 // Every frame repeats its names, so a small dump can have a report that wouldn't fit in memory.
-pub fn write(name: Str, dump: Dump, library: Library, add_line: fn(Str)) {
+pub fn write(name: Str, dump: Dump, library: Library, shared: Routines?, add_line: fn(Str)) {
   add_line("{name}: {dump.reason}, in thread {dump.failed_thread().id}")
   if not dump.modules.entries.is_empty() {
     add_line("")
@@ -19,9 +21,9 @@ pub fn write(name: Str, dump: Dump, library: Library, add_line: fn(Str)) {
   }
 
   // The thread that failed comes first, since it's the one that the reader is looking for.
-  write_thread(dump, library, dump.failed_index, add_line)
+  write_thread(dump, library, shared, dump.failed_index, add_line)
   for index in 0..dump.threads.size {
-    if index != dump.failed_index { write_thread(dump, library, index, add_line) }
+    if index != dump.failed_index { write_thread(dump, library, shared, index, add_line) }
   }
 }
 
@@ -35,7 +37,7 @@ fn module_text(module: Module, library: Library) -> Text {
   "{title}: no symbols (ignored those for build {others.join(", ")})"
 }
 
-fn write_thread(dump: Dump, library: Library, index: Size, add_line: fn(Str)) {
+fn write_thread(dump: Dump, library: Library, shared: Routines?, index: Size, add_line: fn(Str)) {
   thread = dump.threads[index]
   title = if index == dump.failed_index {
     "Thread {thread.id} (failed)"
@@ -56,6 +58,9 @@ fn write_thread(dump: Dump, library: Library, index: Size, add_line: fn(Str)) {
   }
 
   add_line(if trace.is_complete { "  end of the stack" } else { "  no caller could be found" })
+  if index == dump.failed_index and shared is some(listed) {
+    add_line("  blamed: #{blame.of(dump, library, listed, trace.calls).frame_number()}")
+  }
 }
 
 fn registers_text(registers: Registers) -> Text {

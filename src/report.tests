@@ -3,7 +3,7 @@ import ./samples
 
 fn lines(name: Str, dump: Dump, library: Library) -> List<Text> {
   var all = List<Text>()
-  write(name, dump, library, line => all.push(line))
+  write(name, dump, library, none, line => all.push(line))
   all
 }
 
@@ -118,7 +118,7 @@ test "a report isn't held in memory" {
 
   printed = tasks.isolated(limits: tasks.Limits { memory: 4 << 20 }, () => {
     var size = 0
-    write("d.dump", made.dump, made.library, line => { size += line.size })
+    write("d.dump", made.dump, made.library, none, line => { size += line.size })
     size
   })
 

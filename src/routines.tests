@@ -1,11 +1,5 @@
-import ./samples
+import ./samples { listed }
 import ./symbols { SourceLine }
-
-fn listed(text: Str) -> Routines {
-  var routines = Routines.new()
-  routines.add_list(text)
-  routines
-}
 
 fn in_function(name: Str) -> Place { :source("app", name, SourceLine { file: "a.c", number: 1 }) }
 

@@ -1,6 +1,7 @@
 // Scenarios that the tests of several modules share.
 import ./dump { Dump }
 import ./library { Library }
+import ./routines { Routines }
 import ./scenario/scenario
 
 // `render` sizes its frame at run time, `fail` ends with a call, and nobody has `codec`'s symbols.
@@ -50,4 +51,10 @@ pub fn from_scenario(text: Str) -> Sample {
   var library = Library.new()
   for symbols in made.symbols { library.add(symbols) }
   Sample { dump: made.dumps.values()[0], library }
+}
+
+pub fn listed(text: Str) -> Routines {
+  var shared = Routines.new()
+  shared.add_list(text)
+  shared
 }

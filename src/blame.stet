@@ -1,0 +1,34 @@
+// Chooses the frame of the failed thread that a dump is grouped under.
+import ./dump { Dump }
+import ./library { Library }
+import ./place
+import ./routines { Routines }
+import ./unwind { Call }
+
+pub type Blame =
+  | not_shared    // the failure isn't in a shared routine
+  | caller(Size)  // this is the first frame past the shared routines
+  | no_caller     // the walk found no such frame
+
+// `calls` is the failed thread's walk.
+pub fn of(dump: Dump, library: Library, shared: Routines, calls: [Call]) -> Blame {
+  require calls.size > 0
+
+  // Code outside every module has no name to list, so its guessed caller decides.
+  first = if place.of(dump, library, calls[0].frame.address) is :outside(_) { 1 } else { 0 }
+  for number in first..calls.size {
+    if not shared.has(place.of(dump, library, calls[number].frame.address)) {
+      return if number == first { :not_shared } else { :caller(number) }
+    }
+  }
+
+  if first < calls.size { :no_caller } else { :not_shared }
+}
+
+// The frame whose place heads the dump's group.
+pub fn Blame.frame_number(self) -> Size {
+  match self {
+    :caller(number) => number
+    :not_shared | :no_caller => 0
+  }
+}
