@@ -1,43 +1,79 @@
-// Groups dumps by the place where they failed.
+// Groups dumps by the place where they failed, or else by the code that called the shared routines.
+import printf
+import ./blame
 import ./dump { Dump }
 import ./library { Library }
 import ./place { Place }
-import ./unwind
+import ./routines { Routines }
+import ./unwind { Call, Gap }
 
 // An address outside every module says little, since all calls to a null pointer have the same one.
 // So such a site also has its caller, which can only be found by a scan. If that scan passed a
 // possible call or missing memory, the real caller may be there, so those count too.
+// A blamed caller has the last two fields instead, which say how far it can be trusted.
 pub data Site {
   place: Place,
   guessed_caller: Place? = none,
   passed_call: Place? = none,
   lacks_memory: Bool = false,
+  is_guess: Bool = false,
+  warnings: List<Text> = [],
 }
 
 // All that's kept of a dump, so that many can be grouped without being in memory together.
-pub data Crash { name: Text, reason: Text, site: Site }
+pub data Crash {
+  name: Text,
+  reason: Text,
+  site: Site,
+  stopped: Place? = none,      // frame 0's place, if a caller is blamed
+  lacks_caller: Bool = false,  // it failed in a shared routine, and there's no frame to blame
+}
 
 pub data Group { site: Site, crashes: List<Crash> }
 
-pub fn crash_of(name: Str, dump: Dump, library: Library) -> Crash {
-  spec failed = dump.threads[dump.failed_index]
+pub fn crash_of(name: Str, dump: Dump, library: Library, shared: Routines?) -> Crash {
   claim terminates
   claim result.name == name and result.reason == dump.reason
-  claim result.site.place == place.of(dump, library, failed.registers.pc)
-  claim result.site.place is :outside(_) or result.site == Site { place: result.site.place }
+
+  crash = Crash { name, reason: dump.reason, site: own_site(dump, library) }
+  listed = shared else return crash
+  calls = unwind.walk(dump, dump.failed_thread(), library).calls
+  match blame.of(dump, library, listed, calls) {
+    :not_shared => crash
+    :no_caller => Crash { ..crash, lacks_caller: true }
+    :caller(number) => {
+      frame = calls[number].frame
+      site = Site {
+        place: place.of(dump, library, frame.address),
+        is_guess: frame.is_guess,
+        warnings: warnings_of(dump, library, calls[..number]),
+      }
+
+      Crash { ..crash, site, stopped: crash.site.place }
+    }
+  }
+}
+
+// The site of a dump that isn't blamed on a caller.
+fn own_site(dump: Dump, library: Library) -> Site {
+  spec failed = dump.threads[dump.failed_index]
+  claim terminates
+  claim not result.is_guess and result.warnings.is_empty()
+  claim result.place == place.of(dump, library, failed.registers.pc)
+  claim result.place is :outside(_) or result == Site { place: result.place }
 
   spec calls = unwind.walk(dump, failed, library).calls
-  claim if result.site.place is :outside(_) {
+  claim if result.place is :outside(_) {
     match calls.get(1) {
       some(caller) => caller.frame.found_by is :scan
-        and result.site.guessed_caller == place.of(dump, library, caller.frame.address)
-      none => result.site.guessed_caller is none
+        and result.guessed_caller == place.of(dump, library, caller.frame.address)
+      none => result.guessed_caller is none
     }
   }
 
-  claim if result.site.place is :outside(_) {
-    result.site.lacks_memory == (any gap in calls[0].gaps { gap is :missing_memory(_) })
-      and match result.site.passed_call {
+  claim if result.place is :outside(_) {
+    result.lacks_memory == (any gap in calls[0].gaps { gap is :missing_memory(_) })
+      and match result.passed_call {
         some(passed) => any gap in calls[0].gaps {
           gap is :scanned_past(call) and passed == place.of(dump, library, call)
         }
@@ -60,7 +96,36 @@ pub fn crash_of(name: Str, dump: Dump, library: Library) -> Crash {
     }
   }
 
-  Crash { name, reason: dump.reason, site }
+  site
+}
+
+// Each line comes once, where it's first called for.
+fn warnings_of(dump: Dump, library: Library, calls: [Call]) -> List<Text> {
+  // A deep stack can repeat a gap at every frame, and its line may have a long build identifier.
+  var seen = Set<Gap>(), warnings = Set<Text>()
+  for call in calls {
+    for gap in call.gaps {
+      if seen.add(gap) { warnings.put(warning(dump, library, gap)) }
+    }
+  }
+
+  warnings.into_list()
+}
+
+// Warnings are the same if they're printed alike. So unlike a report's, they have no stack address.
+fn warning(dump: Dump, library: Library, gap: Gap) -> Text {
+  printf.replace_control_chars(match gap {
+    :missing_memory(_) => lacks_memory_text
+    :passed_over(call) => passing_text("link", place.of(dump, library, call))
+    :scanned_past(call) => passing_text("scan", place.of(dump, library, call))
+    :outside_stack | :not_code(_, _) => "a frame size leads nowhere"
+  })
+}
+
+const lacks_memory_text = "the dump lacks part of the stack"
+
+fn passing_text(method: Str, call: Place) -> Text {
+  "the {method} passes what may be {place_text(call)} (guess)"
 }
 
 // The largest group comes first. Otherwise groups and their crashes stay in the order given.
@@ -94,20 +159,26 @@ pub fn lines(groups: [Group]) -> List<Text> {
   var out = List<Text>()
   for each in groups {
     if not out.is_empty() { out.push("") }
-    out.push("{each.crashes.size.with_noun("dump", "dumps")}: {place_text(each.site.place)}")
-    if each.site.lacks_memory {
-      out.push("  calls may be missing: the dump lacks part of the stack")
-    }
-
+    mark = if each.site.is_guess { " (guess)" } else { "" }
+    out.push("{each.crashes.size.with_noun("dump", "dumps")}{mark}: {place_text(each.site.place)}")
+    for text in each.site.warnings { out.push("  calls may be missing: {text}") }
+    if each.site.lacks_memory { out.push("  calls may be missing: {lacks_memory_text}") }
     if each.site.passed_call is some(call) {
-      out.push("  calls may be missing: the scan passes what may be {place_text(call)} (guess)")
+      out.push("  calls may be missing: {passing_text("scan", call)}")
     }
 
     if each.site.guessed_caller is some(caller) {
       out.push("  caller, by scan (guess): {place_text(caller)}")
     }
 
-    for crash in each.crashes { out.push("  {crash.name}: {crash.reason}") }
+    if each.crashes.any(crash => crash.lacks_caller) {
+      out.push("  no caller outside the shared routines was found")
+    }
+
+    for crash in each.crashes {
+      out.push("  {crash.name}: {crash.reason}")
+      if crash.stopped is some(at) { out.push("    stopped: {place_text(at)}") }
+    }
   }
 
   out

@@ -14,7 +14,7 @@ const later_modules = """
 
 // Returns the lines for a dump of each of these threads, which are named 0, 1 and so on. One that
 // starts with "later" has the later builds, and one with "moved" has codec at another address.
-fn grouped(threads: [Str]) -> Text {
+fn grouped(threads: [Str], list: Str? = none) -> Text {
   var text = samples.modules + later_modules
   for number, thread in threads {
     (kind, lines) = thread.cut(':')
@@ -26,14 +26,15 @@ fn grouped(threads: [Str]) -> Text {
     })
   }
 
-  grouped_scenario(text)
+  grouped_scenario(text, list)
 }
 
-fn grouped_scenario(text: Str) -> Text {
+fn grouped_scenario(text: Str, list: Str? = none) -> Text {
   made = scenario.parse(text)
   var library = Library.new()
   for symbols in made.symbols { library.add(symbols) }
-  lines(group(made.dumps.map((name, each) => crash_of(name, each, library)))).join("\n")
+  shared = list.map(listed => samples.listed(listed))
+  lines(group(made.dumps.map((name, each) => crash_of(name, each, library, shared)))).join("\n")
 }
 
 test "one source line is one place, whatever the instruction, the caller or the build" {

@@ -94,10 +94,11 @@ fn show(files: [cli.File], lookup: Lookup) -> u8 {
 fn group(files: [cli.File], lookup: Lookup) -> u8 {
   claim never panics
 
+  shared = read_shared(lookup.shared)
   var input = Inputs.with_symbols(lookup.symbols), crashes = List<groups.Crash>()
   for file in files {
     dump = input.read_dump(file) else continue
-    crashes.push(groups.crash_of(file.text(), dump, input.library))
+    crashes.push(groups.crash_of(file.text(), dump, input.library, shared))
   }
 
   for line in groups.lines(groups.group(crashes)) { print_line(line) }

@@ -349,8 +349,173 @@ test "a list that's wrong or can't be read stops the run" with scenarios {
       ("latin.txt", "it isn't UTF-8 text"),
       ("o", "it's a folder"),
     ] {
-      expect run_on("show", "a", "--shared system.txt --shared {list}")
-        == failure("{list}: {message}")
+      for command in ["show", "group"] {
+        expect run_on(command, "a", "--shared system.txt --shared {list}")
+          == failure("{list}: {message}")
+      }
     }
+  })
+}
+
+test "group puts each dump under the code that called the shared routines" with scenarios {
+  stdout = """
+    4 dumps: save at save.c:20 in app
+      o/a.dump: abort
+        stopped: abort at abort.c:5 in libc
+      o/c.dump: bad write
+        stopped: memcpy at memcpy.c:7 in libc
+      o/d.dump: bad read
+      o/f.dump: abort
+        stopped: libc+0x10, build c2
+
+    2 dumps: load at load.c:30 in app
+      o/b.dump: abort
+        stopped: abort at abort.c:5 in libc
+      o/e.dump: out of memory
+        stopped: operator new at new.c:50 in app
+
+    """
+
+  with_lists(() => {
+    expect run_on("group", "bacdef", "--shared system.txt --shared ours.txt")
+      == CommandResult { stdout }
+  })
+}
+
+test "a guess or a warning keeps a blamed dump apart" with scenarios {
+  stdout = """
+    2 dumps: main at main.c:10 in app
+      calls may be missing: the link passes what may be save at save.c:20 in app (guess)
+      o/g.dump: bad write
+        stopped: libc+0x110, build c2
+      o/i.dump: bad read
+        stopped: libc+0x120, build c2
+
+    1 dump: save at save.c:20 in app
+      o/a.dump: abort
+        stopped: abort at abort.c:5 in libc
+
+    1 dump (guess): save at save.c:20 in app
+      o/j.dump: bad write
+        stopped: libc+0x110, build c2
+
+    1 dump: main at main.c:10 in app
+      calls may be missing: the link passes what may be load at load.c:30 in app (guess)
+      o/h.dump: bad write
+        stopped: libc+0x110, build c2
+
+    1 dump: main at main.c:10 in app
+      calls may be missing: the link passes what may be libc+0x210, build c2 (guess)
+      o/q.dump: bad read
+        stopped: libc+0x110, build c2
+
+    1 dump: main at main.c:10 in app
+      calls may be missing: the dump lacks part of the stack
+      o/k.dump: bad write
+        stopped: memcpy at memcpy.c:7 in libc
+
+    1 dump: main at main.c:10 in app
+      calls may be missing: a frame size leads nowhere
+      o/l.dump: bad write
+        stopped: memcpy at memcpy.c:7 in libc
+
+    """
+
+  with_lists(() => {
+    expect run_on("group", "ajghiqkl", "--shared system.txt") == CommandResult { stdout }
+  })
+}
+
+test "group looks past a null call from a shared routine, and says if there's no caller"
+    with scenarios {
+  stdout = """
+    2 dumps (guess): save at save.c:20 in app
+      o/m.dump: bad jump
+        stopped: 0x00000000, outside every module
+      o/j.dump: bad write
+        stopped: libc+0x110, build c2
+
+    1 dump: 0x00000000, outside every module
+      caller, by scan (guess): save at save.c:20 in app
+      o/n.dump: bad jump
+
+    1 dump: abort at abort.c:5 in libc
+      no caller outside the shared routines was found
+      o/o.dump: abort
+
+    1 dump: 0x00000000, outside every module
+      caller, by scan (guess): qsort at qsort.c:9 in libc
+      no caller outside the shared routines was found
+      o/p.dump: bad jump
+
+    1 dump: save at save.c:20 in app
+      o/a.dump: abort
+        stopped: abort at abort.c:5 in libc
+
+    """
+
+  with_lists(() => {
+    expect run_on("group", "nmjopa", "--shared system.txt") == CommandResult { stdout }
+  })
+}
+
+test "a list's names match whole, and only their own kind" with scenarios {
+  stdout = """
+    1 dump: save at save.c:20 in app
+      o/a.dump: abort
+        stopped: abort at abort.c:5 in libc
+
+    1 dump: check_failed at check.c:40 in app
+      o/b.dump: abort
+        stopped: abort at abort.c:5 in libc
+
+    1 dump: memcpy at memcpy.c:7 in libc
+      o/c.dump: bad write
+
+    1 dump: operator new at new.c:50 in app
+      o/e.dump: out of memory
+
+    1 dump: libc+0x10, build c2
+      o/f.dump: abort
+
+    """
+
+  with_lists(() => {
+    write_file(
+      "names.txt",
+      "function abort\nfunction Memcpy\nfunction check\nfunction op*new\nmodule lib\nmodule save\n",
+    )
+    expect run_on("group", "abcef", "--shared names.txt") == CommandResult { stdout }
+  })
+}
+
+test "without a list, no dump is blamed on a caller" with scenarios {
+  stdout = """
+    2 dumps: abort at abort.c:5 in libc
+      o/a.dump: abort
+      o/b.dump: abort
+
+    2 dumps: libc+0x110, build c2
+      o/g.dump: bad write
+      o/h.dump: bad write
+
+    1 dump: memcpy at memcpy.c:7 in libc
+      o/c.dump: bad write
+
+    1 dump: save at save.c:20 in app
+      o/d.dump: bad read
+
+    1 dump: 0x00000000, outside every module
+      caller, by scan (guess): qsort at qsort.c:9 in libc
+      o/m.dump: bad jump
+
+    1 dump: 0x00000000, outside every module
+      caller, by scan (guess): save at save.c:20 in app
+      o/n.dump: bad jump
+
+    """
+
+  with_lists(() => {
+    expect run_on("group", "abcdghmn", "") == CommandResult { stdout }
   })
 }
