@@ -1,3 +1,4 @@
+import ./report
 import ./samples
 import ./scenario/scenario
 
@@ -244,4 +245,169 @@ test "two dumps share a group only if nothing about their places differs" {
 
 test "every dump is listed, by the size of its group and then in order" (stops: List<Stop>) {
   expect_plain_grouping(stops)
+}
+
+// The tests below are about shared routines.
+
+// Returns a thread in which `load` calls codec, whose links then lead past each of these stale
+// calls, innermost first. Another link leads past one that's further out than `load`.
+fn passing(stale: [Str]) -> Text {
+  var text = "call app+0x110; call app+0x310 frame 8 linked; call app+0x210;"
+  text.add("call codec+0 frame 8 linked;".repeat(stale.size) + "stop codec+0 frame 8 linked;")
+  for number, call in stale { text.add("write $sp+{12 * number} {call};") }
+  text + "write $sp+{12 * stale.size + 32} app+0x404"
+}
+
+test "warnings keep their order, come once, and end at the blamed frame" {
+  threads = [
+    passing(["app+0x504", "app+0x304", "app+0x504"]),
+    passing(["app+0x304", "app+0x504"]),
+    passing(["app+0x504", "app+0x508", "app+0x308"]),
+    passing([]),
+    "stop app+0x210",
+  ]
+
+  expect grouped(threads.map(thread => thread[..]), "module codec") == """
+    2 dumps: load at load.c:20 in app
+      calls may be missing: the link passes what may be copy at copy.c:50 in app (guess)
+      calls may be missing: the link passes what may be render at render.c:30 in app (guess)
+      0: bad read
+        stopped: codec+0x0, build c1
+      2: bad read
+        stopped: codec+0x0, build c1
+
+    2 dumps: load at load.c:20 in app
+      3: bad read
+        stopped: codec+0x0, build c1
+      4: bad read
+
+    1 dump: load at load.c:20 in app
+      calls may be missing: the link passes what may be render at render.c:30 in app (guess)
+      calls may be missing: the link passes what may be copy at copy.c:50 in app (guess)
+      1: bad read
+        stopped: codec+0x0, build c1
+    """
+}
+
+test "warnings that are printed alike are the same" {
+  modules = samples.modules
+    .replace(" copy\n", " a\tb\n")
+    .replace(" render\n", " a\u{1}b\n")
+    .replace("copy.c:50", "render.c:30")
+  text = modules + samples.dump_text("d", passing(["app+0x504", "app+0x304"]))
+  expect grouped_scenario(text, "module codec").count("calls may be missing") == 1
+}
+
+table Routine     | words: Str                  | is_shared: Bool {
+  own             | "app+0x210"                 | false
+  own_on_no_line  | "app+0x410"                 | false
+  own_and_unnamed | "app+0x710 frame 4"         | false
+  sized           | "app+0x510"                 | true
+  only_linked     | "app+0x310 frame 8 linked"  | true
+  library_linked  | "codec+0x10 frame 4 linked" | true
+  library_leaf    | "codec+0x20 frame 4"        | true
+}
+
+const shared_list = "function copy\nfunction rend*\nmodule codec"
+
+table Damage | words: Str {
+  no_fp      | "register fp 0"
+  high_sp    | "register sp 0x8ffc"
+  bad_return | "write $sp+12 1"
+  stale_call | "write $sp+0 app+0x214"
+  first_lost | "omit $sp+0..$sp+4"
+  later_lost | "omit $sp+12..$sp+20"
+}
+
+type Chain = List<Routine> where it.size <= 5
+type Damages = List<Damage> where it.size <= 2
+
+// `main` makes the first call, and a `stop` of none is a null pointer.
+data Failure { calls: Chain, stop: Routine?, damages: Damages }
+
+fn Failure.thread(self) -> Text {
+  "call app+0x110;"
+    + @calls.map(call => "call {call.words};").join("")
+    + "stop {@stop?.words else "0 frame 0"};"
+    + @damages.map(damage => "{damage.words};").join("")
+}
+
+// What one dump adds to the output of `group`. `heading` is all above the dumps, but for their
+// count.
+data Part { heading: Text, rows: Text }
+
+// Works a dump's part out from the text of its report, and from how it's grouped with no list.
+fn part_from_report(name: Int, thread: Str) -> Part {
+  made = samples.sample(thread)
+  var frames = List<Text>(), warnings = List<(Int, Text)>(), blamed_line = ""
+  report.write("d", made.dump, made.library, samples.listed(shared_list), line => {
+    if line.starts_with("  #") { frames.push(line) }
+    if line.starts_with("  blamed") { blamed_line = line }
+    if line.trim().strip_prefix("calls may be missing: ") is some(text) {
+      warnings.push((frames.size - 1, group_warning(text)))
+    }
+  })
+
+  places = frames.map(frame => with_build(frame[39..]))
+  are_shared = places.map(at => ["copy ", "render ", "codec+"].any(start => at.starts_with(start)))
+  is_blamed = are_shared[0] or (places[0].contains("outside") and are_shared.get(1) == true)
+  number = if is_blamed { 1 + (are_shared[1..].find(false) else -1) } else { 0 }
+  expect blamed_line == "  blamed: #{number}"
+
+  row = "  {name}: bad read"
+  if number == 0 {
+    heading = grouped([thread]).trim_prefix("1 dump").trim_suffix("  0: bad read")
+    missing = if is_blamed { "  no caller outside the shared routines was found\n" } else { "" }
+    return Part { heading: heading + missing, rows: row }
+  }
+
+  mark = if frames[number].contains("(guess)") { " (guess)" } else { "" }
+  var heading = "{mark}: {places[number]}\n"
+  for (after, text) in warnings {
+    line = "  calls may be missing: {text}\n"
+    if after < number and not heading.contains(line) { heading.add(line) }
+  }
+
+  Part { heading, rows: "{row}\n    stopped: {places[0]}" }
+}
+
+fn group_warning(shown: Str) -> Text {
+  if shown.starts_with("the dump lacks") { return "the dump lacks part of the stack" }
+
+  "{with_build(shown.strip_suffix(" (guess)") else return "a frame size leads nowhere")} (guess)"
+}
+
+fn with_build(at: Str) -> Text {
+  if at.contains("codec+") { return "{at}, build c1" }
+  if at.contains("app+") { "{at}, build a1" } else { at }
+}
+
+type Failures = List<Failure> where it.size <= 6
+
+test "groups are what the dumps' reports call for" (failures: Failures) {
+  threads = failures.map(failure => failure.thread())
+  var members = Map<Text, List<Text>>()
+  for name, thread in threads {
+    part = part_from_report(name, thread)
+    members.get_or_insert(part.heading, []).push(part.rows)
+  }
+
+  expected = members.entry_list()
+    .sorted_by(entry => -entry.value.size)
+    .map(entry => entry.value.size.with_noun("dump", "dumps") + entry.key + entry.value.join("\n"))
+
+  expect grouped(threads.map(thread => thread[..]), shared_list) == expected.join("\n\n")
+}
+
+test "with no guess and no warning, the innermost real call that isn't shared is blamed" (
+  calls: Chain,
+  stop: Routine,
+) {
+  damages: Damages = each([], [:first_lost], [:later_lost], [:stale_call])
+  printed = grouped([Failure { calls, stop, damages }.thread()[..]], shared_list)
+  if printed.contains("stopped: ") and not printed.contains("(guess)") {
+    real = calls.last_where(call => not call.is_shared)?.words else "app+0x110"
+    expect printed.contains("calls may be missing")
+      or printed.lines()[0] == grouped(["stop {real}"[..]]).lines()[0]
+  }
 }
