@@ -1,6 +1,6 @@
 #!/bin/sh
-# Runs a deep stack, a long scan, a huge hole, many dumps, a huge report and a huge file through
-# the built program, $PROGRAM.
+# Runs a deep stack, a long scan, a huge hole, many dumps, long lists, a huge report and a huge file
+# through the built program, $PROGRAM.
 set -eu
 
 awk 'BEGIN {
@@ -36,6 +36,17 @@ grep -q 'the dump lacks the stack word at 0x10000000' hole
 
 "$PROGRAM" group made/many*.dump --symbols made > groups
 test "$(grep -c '^10 dumps: ' groups)" = 50
+
+# Each frame of the deep stack is tried against a long list, and only f0 isn't on it.
+awk 'BEGIN {
+  for (i = 1; i < 100000; i++) print "module m" i "*\nfunction g" i "*\nfunction f" i
+  print "function f1*"
+}' > list
+timeout 30 "$PROGRAM" show made/deep.dump --symbols made --shared list > deep
+test "$(tail -n 1 deep)" = '  blamed: #199999'
+timeout 30 "$PROGRAM" group made/deep.dump made/many*.dump --symbols made --shared list > groups
+test "$(grep -c '^11 dumps: f0 at a.c:1 in app$' groups)" = 1
+test "$(grep -c '^  no caller outside the shared routines was found$' groups)" = 49
 
 # This dump has 130 kB, and its report has 1 GB.
 awk 'BEGIN {

@@ -18,6 +18,10 @@ awk 'BEGIN {
   for (i = 0; i < count; i++) print "call app+16 frame 4 linked\ncall app+32 frame 0"
   print "stop 0 frame 0\nfault bad jump"
 
+  print "dump blamed\nload other0 00 at 0x2000" opening "\ncall other0+0 frame 4 linked"
+  for (i = 0; i < count; i++) print "call app+16 frame 4 linked\ncall app+32 frame 0"
+  print "call app+16 frame 4 linked\nstop app+32 frame 0\nfault bad read"
+
   print "dump threads" opening "\nstop app+16 frame 0\nfault bad read"
   for (i = 1; i <= count; i++) {
     print "thread " i " stack " i * 4 ".." i * 4 + 4 "\nstop app+32 frame 0"
@@ -38,3 +42,7 @@ expect_quick show passed ' the link passes what may be app+0x10 \| app+0x20$' 40
 expect_quick show threads ' registers .* app+0x20$' 200000
 expect_quick group scanned '^  caller, by scan (guess): app+0x10, build abab' 1
 expect_quick group passed '^  caller, by scan (guess): app+0x20, build abab' 1
+
+echo 'module app' > list
+expect_quick 'show --shared list' blamed '^  blamed: #200001$' 1
+expect_quick 'group --shared list' blamed ' the link passes what may be app+0x10, build abab' 1
