@@ -13,6 +13,24 @@ pub type Blame =
 // `calls` is the failed thread's walk.
 pub fn of(dump: Dump, library: Library, shared: Routines, calls: [Call]) -> Blame {
   require calls.size > 0
+  claim terminates
+
+  spec stopped = place.of(dump, library, calls[0].frame.address)
+  claim (result is not :not_shared)
+    == (shared.has(stopped)
+      or (stopped is :outside(_)
+        and calls.size > 1
+        and shared.has(place.of(dump, library, calls[1].frame.address))))
+
+  claim if result is :caller(number) {
+    0 < number < calls.size
+      and not shared.has(place.of(dump, library, calls[number].frame.address))
+      and every i in 1..number { shared.has(place.of(dump, library, calls[i].frame.address)) }
+  }
+
+  claim if result is :no_caller {
+    every i in 1..calls.size { shared.has(place.of(dump, library, calls[i].frame.address)) }
+  }
 
   // Code outside every module has no name to list, so its guessed caller decides.
   first = if place.of(dump, library, calls[0].frame.address) is :outside(_) { 1 } else { 0 }

@@ -5,7 +5,7 @@ import ./dump { Dump }
 import ./library { Library }
 import ./place { Place }
 import ./routines { Routines }
-import ./unwind { Call, Gap }
+import ./unwind { Call, Gap, RealFrame }
 
 // An address outside every module says little, since all calls to a null pointer have the same one.
 // So such a site also has its caller, which can only be found by a scan. If that scan passed a
@@ -34,6 +34,20 @@ pub data Group { site: Site, crashes: List<Crash> }
 pub fn crash_of(name: Str, dump: Dump, library: Library, shared: Routines?) -> Crash {
   claim terminates
   claim result.name == name and result.reason == dump.reason
+
+  spec walked = unwind.walk(dump, dump.failed_thread(), library).calls
+  spec blamed = if shared is some(all) { blame.of(dump, library, all, walked) } else { :not_shared }
+  claim result.lacks_caller == (blamed is :no_caller)
+  claim if blamed is :caller(number) {
+    result.stopped == own_site(dump, library).place
+      and result.site == Site {
+        place: place.of(dump, library, walked[number].frame.address),
+        is_guess: walked[number].frame.is_guess,
+        warnings: warnings_of(dump, library, walked[..number]),
+      }
+  } else {
+    result.stopped is none and result.site == own_site(dump, library)
+  }
 
   crash = Crash { name, reason: dump.reason, site: own_site(dump, library) }
   listed = shared else return crash
@@ -101,13 +115,19 @@ fn own_site(dump: Dump, library: Library) -> Site {
 
 // Each line comes once, where it's first called for.
 fn warnings_of(dump: Dump, library: Library, calls: [Call]) -> List<Text> {
-  // A deep stack can repeat a gap at every frame, and its line may have a long build identifier.
-  var seen = Set<Gap>(), warnings = Set<Text>()
-  for call in calls {
-    for gap in call.gaps {
-      if seen.add(gap) { warnings.put(warning(dump, library, gap)) }
-    }
+  claim terminates
+  claim result.is_empty() == every call in calls { call.gaps.is_empty() }
+  claim every call in calls {
+    every gap in call.gaps { result.has(warning(dump, library, gap)) }
   }
+
+  claim every i in 0..result.size {
+    every j in 0..i { result[i] != result[j] }
+  }
+
+  // A deep stack can repeat a gap at every frame, and its line may have a long build identifier.
+  var warnings = Set<Text>()
+  for gap in Set.of(calls.flat_map(call => call.gaps)) { warnings.put(warning(dump, library, gap)) }
 
   warnings.into_list()
 }
@@ -126,6 +146,31 @@ const lacks_memory_text = "the dump lacks part of the stack"
 
 fn passing_text(method: Str, call: Place) -> Text {
   "the {method} passes what may be {place_text(call)} (guess)"
+}
+
+// With no guess and no warning, the blame falls on the innermost real call that isn't shared.
+pub proof fn the_real_caller_is_blamed(
+  name: Str,
+  dump: Dump,
+  library: Library,
+  shared: Routines,
+  real: [RealFrame],
+) {
+  require unwind.are_real_calls(dump, dump.failed_thread(), library, real)
+
+  spec crash = crash_of(name, dump, library, shared)
+  spec calls = unwind.walk(dump, dump.failed_thread(), library).calls
+  spec depth = blame.of(dump, library, shared, calls).frame_number()
+  claim if crash.stopped is not none
+      and not crash.site.is_guess
+      and crash.site.warnings.is_empty() {
+    depth < real.size
+      and crash.site.place == place.of(dump, library, real[depth].address)
+      and not shared.has(crash.site.place)
+      and every i in 0..depth { shared.has(place.of(dump, library, real[i].address)) }
+  }
+
+  unwind.a_walk_is_exact_until_in_doubt(dump, dump.failed_thread(), library, real, depth)
 }
 
 // The largest group comes first. Otherwise groups and their crashes stay in the order given.

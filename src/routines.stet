@@ -12,6 +12,7 @@ type Patterns {
   prefixes: Set<List<u8>> = Set(),
   prefix_sizes: Set<Size> = Set(),
 }
+  claim every prefix in @prefixes { @prefix_sizes.has(prefix.size) }
 
 pub fn Routines.new() -> Routines { Routines {} }
 
@@ -28,6 +29,9 @@ pub fn Routines.add_list(edit self, text: Str) {
 }
 
 pub fn Routines.has(self, at: Place) -> Bool {
+  claim terminates
+  claim if at is :outside(_) { not result }
+
   match at {
     :source(module_name, function, _) => @has_either(module_name, function)
     :code(module, function, _) => @has_either(module.name, function)
@@ -44,6 +48,10 @@ fn Routines.has_either(self, module_name: Str, function: Text?) -> Bool {
 fn as_printed(name: Str) -> Text { printf.replace_control_chars(name) }
 
 fn Patterns.add(edit self, pattern: [u8]) {
+  claim every name: List<u8> {
+    @covers(name) == ((old self).covers(name) or is_match(pattern, name))
+  }
+
   if pattern.strip_suffix("*") is some(prefix) {
     @prefixes.add(prefix)
     @prefix_sizes.add(prefix.size)
@@ -53,5 +61,19 @@ fn Patterns.add(edit self, pattern: [u8]) {
 }
 
 fn Patterns.has(self, name: [u8]) -> Bool {
+  claim result == @covers(name)
+
   @names.has(name) or @prefix_sizes.any(size => size <= name.size and @prefixes.has(name[..size]))
+}
+
+spec fn Patterns.covers(self, name: [u8]) -> Bool {
+  @names.has(name) or any prefix in @prefixes { prefix.is_prefix_of(name) }
+}
+
+spec fn is_match(pattern: [u8], name: [u8]) -> Bool {
+  if pattern.last() == '*' {
+    pattern[..pattern.size - 1].is_prefix_of(name)
+  } else {
+    pattern == name
+  }
 }

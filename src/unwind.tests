@@ -311,9 +311,7 @@ fn real_stack(calls: RealCalls, holes: [Distance]) -> RealStack {
 }
 
 spec fn RealStack.meets_premises(self) -> Bool {
-  thread = @dump.failed_thread()
-  Walker.new(@dump, thread, @library).is_left_by(@frames)
-    and innermost(thread.registers).is_exactly(@frames[0])
+  are_real_calls(@dump, @dump.failed_thread(), @library, @frames)
 }
 
 spec fn RealStack.is_whole(self) -> Bool {

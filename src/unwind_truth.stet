@@ -14,8 +14,7 @@ pub proof fn no_call_is_invented_or_hidden(
   library: Library,
   real: [RealFrame],
 ) {
-  require Walker.new(dump, thread, library).is_left_by(real)
-  require innermost(thread.registers).is_exactly(real[0])
+  require are_real_calls(dump, thread, library, real)
 
   claim walk(dump, thread, library).is_true_to(real)
 
@@ -36,8 +35,7 @@ pub proof fn a_whole_stack_is_walked_exactly(
   library: Library,
   real: [RealFrame],
 ) {
-  require Walker.new(dump, thread, library).is_left_by(real)
-  require innermost(thread.registers).is_exactly(real[0])
+  require are_real_calls(dump, thread, library, real)
   require every frame in real { Walker.new(dump, thread, library).can_unwind(frame) }
 
   spec trace = walk(dump, thread, library)
@@ -46,6 +44,44 @@ pub proof fn a_whole_stack_is_walked_exactly(
 
   walker = Walker.new(dump, thread, library)
   stays_exact(walker, trace, real, real.size - 1)
+}
+
+// Up to a frame that isn't a guess, and has no gap before it, the walk gives exactly the real
+// calls.
+pub proof fn a_walk_is_exact_until_in_doubt(
+  dump: Dump,
+  thread: Thread,
+  library: Library,
+  real: [RealFrame],
+  last: Int,
+) {
+  require are_real_calls(dump, thread, library, real)
+
+  spec trace = walk(dump, thread, library)
+  claim if trace.is_sure_up_to(last) {
+    last < real.size and every i in 0..last + 1 { trace.calls[i].frame.address == real[i].address }
+  }
+
+  if trace.is_sure_up_to(last) {
+    stays_in_step(Walker.new(dump, thread, library), trace, real, last)
+  }
+}
+
+// What all of these proofs suppose.
+pub spec fn are_real_calls(
+  dump: Dump,
+  thread: Thread,
+  library: Library,
+  real: [RealFrame],
+) -> Bool {
+  Walker.new(dump, thread, library).is_left_by(real)
+    and innermost(thread.registers).is_exactly(real[0])
+}
+
+spec fn Trace.is_sure_up_to(self, last: Int) -> Bool {
+  0 <= last < @calls.size
+    and not @calls[last].frame.is_guess
+    and every i in 0..last { @calls[i].gaps.size == 0 }
 }
 
 spec fn Walker.can_unwind(self, frame: RealFrame) -> Bool {
@@ -151,6 +187,22 @@ proof fn stays_true(walker: Walker, trace: Trace, real: [RealFrame], index: Int)
         )
       }
     }
+  }
+}
+
+proof fn stays_in_step(walker: Walker, trace: Trace, real: [RealFrame], last: Int) {
+  require walker.is_left_by(real), trace.is_sure_up_to(last)
+  require trace.calls[0].frame.matches(real[0])
+  require every i in 0..trace.calls.size { walker.is_right_step(trace.calls[i], trace.outcome(i)) }
+
+  claim last < real.size
+  claim every i in 0..last + 1 { trace.calls[i].frame.matches(real[i]) }
+  decreases last
+
+  if last > 0 {
+    prove walker.is_right_step(trace.calls[last - 1], trace.outcome(last - 1))
+    stays_in_step(walker, trace, real, last - 1)
+    step_is_true(walker, real, last - 1, trace.calls[last - 1], trace.outcome(last - 1))
   }
 }
 
