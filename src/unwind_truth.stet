@@ -200,7 +200,6 @@ proof fn stays_in_step(walker: Walker, trace: Trace, real: [RealFrame], last: In
   decreases last
 
   if last > 0 {
-    prove walker.is_right_step(trace.calls[last - 1], trace.outcome(last - 1))
     stays_in_step(walker, trace, real, last - 1)
     step_is_true(walker, real, last - 1, trace.calls[last - 1], trace.outcome(last - 1))
   }
