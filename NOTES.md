@@ -1,6 +1,10 @@
 # Notes
 
 ## Open questions
+- Should a group's warnings be cut short? Sizes get no limits, so every different one is printed, and
+  `group --shared` holds them all in memory. That's a second exception to rules 5 and 7: a crafted
+  dump of 170 kB, whose 10,000 warnings each repeat a 50 kB module name, prints 500 MB and takes
+  2.4 GB. Twice the size takes four times as much, and running out ends the run.
 - SPEC.md leaves the machine, the two file formats and the scenario language to be invented.
   README.md describes the ones that were chosen.
 

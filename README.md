@@ -11,9 +11,9 @@ Build it with `stet build`, which writes tmp/main. Then:
     tmp/main group tmp/demo/*.dump --symbols tmp/demo
 
 `--symbols` takes a symbol file or a folder of .sym files, and can be repeated. The exit code is 1
-if a file couldn't be read or written, or a scenario has a mistake, and 2 for a wrong command line.
-It's 101 if standard output couldn't be written, 141 if that's a closed pipe, and 102 if memory ran
-out.
+if a file couldn't be read or written, or a scenario or a list has a mistake, and 2 for a wrong
+command line. It's 101 if standard output couldn't be written, 141 if that's a closed pipe, and 102
+if memory ran out.
 
 ## Reading a stack
 
@@ -47,6 +47,64 @@ Two dumps failed in the same place if their failed threads stopped at:
 
 Those warnings begin `calls may be missing`. They say that the scan for the caller crossed missing
 memory, or name the first possible call that it passed.
+
+## Shared routines
+
+Unrelated bugs can fail in one routine, such as abort, and one bug can fail at several places in a
+library. To group dumps under the code that called such routines, list them, as examples/shared.txt
+does:
+
+    module codec
+    function copy_*
+
+`group` and `show` take `--shared FILE`, which can be repeated. The lists add up. These two dumps
+both stopped in `copy_pixels`, and would otherwise make one group:
+
+    $ tmp/main group tmp/demo/monday.dump tmp/demo/friday.dump --symbols tmp/demo \
+        --shared examples/shared.txt
+    1 dump: scale_rows at scale.c:54 in viewer
+      tmp/demo/monday.dump: bad write at 0x0
+        stopped: copy_pixels at pixels.c:9 in viewer
+
+    1 dump: main at main.c:12 in viewer
+      calls may be missing: a frame size leads nowhere
+      tmp/demo/friday.dump: bad read at 0x41414141
+        stopped: copy_pixels at pixels.c:9 in viewer
+
+Each line of a list is `module NAME` or `function NAME`. Blank lines, indentation, comments and names
+with spaces are as in scenarios. NAME matches a whole name, and case matters. A final `*` matches
+any ending, even an empty one, and any other `*` is an ordinary character. A list that can't be read,
+or has any other line, stops the run before anything is printed on standard output.
+
+A frame is *shared* if a line matches its module's name, or the function name that `show` gives it.
+If the failed thread stopped in a shared frame, or outside every module with a shared frame as its
+guessed caller, the dump is *blamed* on the first later frame that isn't shared. That frame's place
+heads its group, and `stopped:` gives frame 0's. Any other dump is grouped as in "Groups".
+
+If the blamed frame is a guess, the heading is like `2 dumps (guess): PLACE`. The warnings between
+frame 0 and the blamed frame go under the heading in `show`'s order, with no line repeated. Each is
+`calls may be missing:` and one of:
+
+- `the dump lacks part of the stack`
+- `the link passes what may be PLACE (guess)`
+- `the scan passes what may be PLACE (guess)`
+- `a frame size leads nowhere`, if it led out of the stack or to something that isn't a return address
+
+Blamed dumps share a group exactly when their blamed frames have the same place, both or neither are
+guesses, and they have the same warnings in the same order. A dump that stopped at that very place
+joins those with no guess and no warning. If the walk has no frame to blame, the dump is grouped as
+in "Groups", and its group says `no caller outside the shared routines was found`.
+
+With `--shared`, `show` adds `blamed: #N` after the failed thread's stack. N is the frame whose place
+heads the dump's group, so it's 0 unless a caller is blamed.
+
+## Caveats
+
+- A call that was made from outside every module isn't found, and a link or a scan passes it with no
+  warning. So its caller can be blamed in its place.
+- Files, names and build identifiers have no size limits. A file that doesn't fit in memory ends the
+  run, and long names take time at every frame. `group` also holds every blamed dump's warnings in
+  memory, and each may repeat a long name.
 
 ## The machine
 
@@ -104,20 +162,27 @@ Proved, for every dump and set of symbols:
 - Decoding a file, walking a stack and grouping always end, though no time limit is proved. `show`
   and `group` never panic, though they can run out of memory, since they hold a whole file once its
   first four bytes are right.
-- Two addresses have the same place exactly when "Groups" says so. A dump's place is where its failed
-  thread stopped. Its guessed caller is that walk's second frame, and its warnings are the first
-  frame's gaps.
-- Grouping puts each dump that it's given in exactly one group, with all the others that have its
-  place, guessed caller and warnings, and no more. The largest group comes first.
+- Two addresses have the same place exactly when "Groups" says so. Unless it's blamed on a caller, a
+  dump's place is where its failed thread stopped. If that's outside every module, its guessed caller
+  is that walk's second frame, and its warnings are the first frame's gaps.
+- A name matches a set of NAMEs exactly when it equals one, or starts with what comes before a final
+  `*`. Given which frames are shared, a dump is blamed exactly when "Shared routines" says so, and on
+  that frame. It then has that frame's place, and is a guess if that frame is. Every gap on the way
+  there has a warning, none is repeated, and without a gap there's none.
+- Whatever the lists say, grouping puts each dump that it's given in exactly one group, with all the
+  others that have its place, guess mark, guessed caller and warnings, and no more. The largest group
+  comes first.
 
-Proved of the calls that were really made (src/unwind_truth.stet), whatever their locals hold:
+Proved of the calls that were really made (src/unwind_truth.stet and src/groups.stet), whatever
+their locals hold:
 
 - However many symbols or bytes are missing, a frame that isn't a guess is a real call. If a call is
   skipped between two such frames, or between one and the end of the stack, a gap is reported there.
 - If the stack is all there, and every frame is in a module and has a known size or a link at an
   address other than zero, the walk gives exactly the calls that were made, with no guesses.
+- A blamed dump with no guess and no warning is under the innermost real call that isn't shared.
 
-Those two suppose that the stack was laid out as "The machine" says, that no register, return address
+All three suppose that the stack was laid out as "The machine" says, that no register, return address
 or link was overwritten, that every call was made from a module, and that the symbols' frames are
 right. The stack may have overflowed, if only the innermost frame's locals are below it. Otherwise a
 frame that isn't a guess can be wrong, or skip a call with no warning.
@@ -128,6 +193,9 @@ Only tested:
 - That scans find the real calls when there are no stale addresses. A call that's in none of its
   module's functions is only named in a gap.
 - Which calls a gap names when a link or a scan passes several, and the order of groups of one size.
+- Reading the lists, and that a frame is looked up by its module's and its function's printed names.
+- The wording and order of a blamed dump's warnings, and that each comes from a gap on the way to the
+  blamed frame.
 - That every frame, gap and readable dump reaches the printed text, the rest of that text, and that
   a report is printed without being held in memory.
 - That a huge file of the wrong kind is skipped, and that a long build identifier in a dump doesn't

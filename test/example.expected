@@ -86,3 +86,11 @@ Thread 1 (failed)
 
 1 dump: codec+0x2a0, build 77aa01
   demo/wednesday.dump: division by zero
+1 dump: scale_rows at scale.c:54 in viewer
+  demo/monday.dump: bad write at 0x0
+    stopped: copy_pixels at pixels.c:9 in viewer
+
+1 dump: main at main.c:12 in viewer
+  calls may be missing: a frame size leads nowhere
+  demo/friday.dump: bad read at 0x41414141
+    stopped: copy_pixels at pixels.c:9 in viewer

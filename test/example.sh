@@ -7,6 +7,8 @@ here=$(dirname "$0")
   "$PROGRAM" make "$here/../examples/viewer.txt" --out demo
   "$PROGRAM" show demo/*.dump --symbols demo
   "$PROGRAM" group demo/*.dump --symbols demo
+  "$PROGRAM" group demo/monday.dump demo/friday.dump --symbols demo \
+    --shared "$here/../examples/shared.txt"
 } > printed
 
 diff "$here/example.expected" printed

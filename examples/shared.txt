@@ -1,0 +1,3 @@
+# Routines that many of the viewer's bugs pass through.
+module codec
+function copy_*
