@@ -1,10 +1,10 @@
 # Notes
 
 ## Open questions
-- Should a group's warnings be cut short? Sizes get no limits, so every different one is printed, and
-  `group --shared` holds them all in memory. That's a second exception to rules 5 and 7: a crafted
-  dump of 170 kB, whose 10,000 warnings each repeat a 50 kB module name, prints 500 MB and takes
-  2.4 GB. Twice the size takes four times as much, and running out ends the run.
+- May `--fold` hide how a frame was found? Its ticket compares only addresses and warning lines, which
+  would pass scanned frames off as repeats of one that isn't a guess. That breaks rule 2 and SPEC.md,
+  so a repeat also has to have the same method and guess mark. Frame 0 is thus never in a round that
+  repeats, as no other frame comes from the registers.
 - SPEC.md leaves the machine, the two file formats and the scenario language to be invented.
   README.md describes the ones that were chosen.
 
@@ -20,6 +20,10 @@
 7. Whatever the lists of shared routines say, every readable dump is in exactly one group.
 8. A blamed dump whose group has no guess and no warning is under the innermost real call that isn't
    shared, on README.md's suppositions about real calls.
+9. With `--fold`, every frame is either printed or replaced by exactly one fold line, in order.
+10. The blamed frame is always printed.
+11. A small dump can't end a whole run. A group's warnings are never cut short, and a long name
+    doesn't cost memory again for each of them.
 
 ## Other rules
 - Calls made from outside every module needn't be found, as such a return address looks like any
@@ -31,8 +35,8 @@
   longest build identifier.
 - Lists of shared routines are read before any other file. A list has to be UTF-8, and only its
   first bad line is reported.
-- A list's names, and a blamed dump's warnings, are compared as they're printed, with U+FFFD for each
-  control character.
+- A list's names, a blamed dump's warnings, and the warning lines of frames that may be folded, are
+  compared as they're printed, with U+FFFD for each control character.
 - Symbols match by build identifier alone, whatever the file or the module is called.
 - A dump or symbol file that can't be read is reported and skipped, and the run exits with 1. A
   `--symbols` path that doesn't exist stops the run, and so do two files that disagree about a build,
