@@ -1,0 +1,47 @@
+// Finds the rounds of frames that repeat, so that a report can print each of them once.
+
+const longest_round = 8
+const fewest_rounds = 3
+
+// The frames from `start` up to `repeats` are a round, which is printed. Any from there up to `end`
+// repeat it, and are replaced by one line.
+pub data Run { start: Size, repeats: Size, end: Size } where start < repeats, repeats <= end
+
+pub fn Run.round_size(self) -> Int { @repeats - @start }
+
+pub fn Run.rounds(self) -> Int { (@end - @start) / @round_size() }
+
+// Divides `count` frames into runs. `are_alike` takes the numbers of two frames.
+pub fn runs(count: Size, are_alike: pure fn(Size, Size) -> Bool uses nothing) -> List<Run> {
+  var found = List<Run>(), start = 0
+  while start < count {
+    run = longest_run(start, count, are_alike)
+    found.push(run)
+    start = run.end
+  }
+
+  found
+}
+
+// If no round qualifies, the run is just the frame at `start`.
+fn longest_run(
+  start: Size,
+  count: Size,
+  are_alike: pure fn(Size, Size) -> Bool uses nothing,
+) -> Run {
+  require start < count
+
+  var best = Run { start, repeats: start + 1, end: start + 1 }
+  for size in 1..min(longest_round, count - start) + 1 {
+    var next = start + size
+    while next < count and are_alike(next - size, next) { next += 1 }
+
+    rounds = (next - start) / size
+    end = start + rounds * size
+    if rounds >= fewest_rounds and end > best.end {
+      best = Run { start, repeats: start + size, end }
+    }
+  }
+
+  best
+}
