@@ -340,7 +340,8 @@ data Part { heading: Text, rows: Text }
 fn part_from_report(name: Int, thread: Str) -> Part {
   made = samples.sample(thread)
   var frames = List<Text>(), warnings = List<(Int, Text)>(), blamed_line = ""
-  report.write("d", made.dump, made.library, samples.listed(shared_list), line => {
+  options = report.Options { shared: samples.listed(shared_list) }
+  report.write("d", made.dump, made.library, options, line => {
     if line.starts_with("  #") { frames.push(line) }
     if line.starts_with("  blamed") { blamed_line = line }
     if line.trim().strip_prefix("calls may be missing: ") is some(text) {

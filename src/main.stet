@@ -16,7 +16,7 @@ data Options { command: Command }
 
 type Command =
   | make(scenario: cli.File, Destination)  // create the files that a text scenario describes
-  | show(dumps: Dumps, Lookup)             // print the calls of every thread
+  | show(dumps: Dumps, Lookup, Layout)     // print the calls of every thread
   | group(dumps: Dumps, Lookup)            // list the dumps that failed in each place
 
 type Dumps = List<cli.File> where it.size > 0
@@ -29,6 +29,10 @@ data Lookup {
   symbols: List<cli.File>,  // a symbol file, or a folder of .sym files
   // a list of shared routines, whose callers are blamed for failures in them
   shared: List<cli.File>,
+}
+
+data Layout {
+  fold: Bool,  // print calls that repeat only once
 }
 
 Options is cli.Cli { command as "COMMAND" }
@@ -76,16 +80,16 @@ fn read_shared(lists: [cli.File]) -> Routines? {
   shared
 }
 
-fn show(files: [cli.File], lookup: Lookup) -> u8 {
+fn show(files: [cli.File], lookup: Lookup, layout: Layout) -> u8 {
   claim never panics
 
-  shared = read_shared(lookup.shared)
+  options = report.Options { shared: read_shared(lookup.shared), folds: layout.fold }
   var input = Inputs.with_symbols(lookup.symbols), is_first = true
   for file in files {
     dump = input.read_dump(file) else continue
     if not is_first { Console.print("") }
     is_first = false
-    report.write(file.text(), dump, input.library, shared, print_line)
+    report.write(file.text(), dump, input.library, options, print_line)
   }
 
   if input.has_skipped { exit_failed } else { exit_ok }
@@ -113,7 +117,7 @@ fn complain(message: Str) { io.print_error("crashdump: {system.unquoted_line(mes
 fn run(command: Command) -> u8 {
   match command {
     :make(source, destination) => make(source, destination.out)
-    :show(dumps, lookup) => show(dumps, lookup)
+    :show(dumps, lookup, layout) => show(dumps, lookup, layout)
     :group(dumps, lookup) => group(dumps, lookup)
   }
 }

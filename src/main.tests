@@ -519,3 +519,301 @@ test "without a list, no dump is blamed on a caller" with scenarios {
     expect run_on("group", "abcdghmn", "") == CommandResult { stdout }
   })
 }
+
+// The tests below are about --fold.
+
+const recursive_app = """
+  module app a1 size 0x1000
+    function 0x0..0x100 main
+    line 0x0..0x100 main.c:10
+    frame 0x0..0x100 8 linked
+    function 0x100..0x200 value
+    line 0x100..0x200 value.c:20
+    frame 0x100..0x200 8 linked
+    function 0x200..0x300 list
+    line 0x200..0x300 list.c:30
+    frame 0x200..0x300 8 linked
+    function 0x300..0x400 emit
+    line 0x300..0x400 emit.c:40
+    frame 0x300..0x400 8 linked
+  module plug b1 size 0x1000
+
+  """
+
+// Returns a thread in which app makes these calls, outermost first, and then stops in `emit`.
+fn calling(id: Int, offsets: [Int]) -> Text {
+  top = 0xa000 - id * 0x1000
+  "thread {id} stack {top - 0x1000}..{top}\n"
+    + offsets.map(offset => "call app+{offset}\n").join("")
+    + "stop app+0x310\n"
+    + if id == 1 { "fault stack overflow\n" } else { "" }
+}
+
+fn times(count: Size, offsets: [Int]) -> List<Int> {
+  var all = List<Int>()
+  for _ in 0..count { all.extend(offsets) }
+  all
+}
+
+// Starts with these dumps and their symbols in o/, and with a list.
+fn with_recursion(scene: fn()) {
+  dumps = [
+    (
+      "one",
+      calling(1, [0x10] + times(5, [0x110]))
+        + calling(2, [0x10, 0x110, 0x110])
+        + calling(3, times(3, [0x210]))
+        + calling(4, [0x10, 0x110, 0x120, 0x110]),
+    ),
+    ("two", calling(1, [0x10] + times(4, [0x110, 0x210]) + [0x110])),
+    ("most", calling(1, [0x10] + times(6, [0x120]) + times(3, [0x210, 0x110, 0x110, 0x110]))),
+    (
+      "long",
+      calling(1, [0x10] + times(3, List.filled_by(8, i => 0x12c - 4 * i)))
+        + calling(2, [0x10] + times(3, List.filled_by(9, i => 0x130 - 4 * i))),
+    ),
+    (
+      "warned",
+      "load plug b1 at 0x30000\nthread 1 stack 0x8000..0x9000\n"
+        + "call app+0x10\ncall plug+0x40 frame 8 linked\ncall plug+0x10 frame 0\n"
+        + "call plug+0x20 frame 8 linked\ncall plug+0x10 frame 0\n".repeat(3)
+        + "stop plug+0x30 frame 8 linked\nfault stack overflow\n",
+    ),
+  ]
+
+  var text: Text = recursive_app, stdout = "wrote app-a1.sym\n"
+  for (name, threads) in dumps {
+    text.add("dump {name}\nload app a1 at 0x20000\n{threads}")
+    stdout.add("wrote {name}.dump\n")
+  }
+
+  with_tool(() => {
+    write_file("s.txt", text)
+    write_file("shared.txt", "function emit\nfunction value\n")
+    expect run_command("make s.txt --out o") == CommandResult { stdout }
+    scene()
+  })
+}
+
+test "show folds a frame that comes three times or more, in every thread" with scenarios {
+  stdout = """
+    o/one.dump: stack overflow, in thread 1
+
+    Modules
+      0x00020000  app, build a1: symbols match
+
+    Thread 1 (failed)
+      pc=0x00020310 sp=0x00008fac fp=0x00008fb0 r0=0x00000000 r1=0x00000000 r2=0x00000000 r3=0x00000000
+      #0   0x00020310  registers           emit at emit.c:40 in app
+      #1   0x00020110  frame size          value at value.c:20 in app
+      ... #2 to #5 repeat #1 (5 rounds in all)
+      #6   0x00020010  frame size          main at main.c:10 in app
+      end of the stack
+
+    Thread 2
+      pc=0x00020310 sp=0x00007fd0 fp=0x00007fd4 r0=0x00000000 r1=0x00000000 r2=0x00000000 r3=0x00000000
+      #0   0x00020310  registers           emit at emit.c:40 in app
+      #1   0x00020110  frame size          value at value.c:20 in app
+      #2   0x00020110  frame size          value at value.c:20 in app
+      #3   0x00020010  frame size          main at main.c:10 in app
+      end of the stack
+
+    Thread 3
+      pc=0x00020310 sp=0x00006fd0 fp=0x00006fd4 r0=0x00000000 r1=0x00000000 r2=0x00000000 r3=0x00000000
+      #0   0x00020310  registers           emit at emit.c:40 in app
+      #1   0x00020210  frame size          list at list.c:30 in app
+      ... #2 to #3 repeat #1 (3 rounds in all)
+      end of the stack
+
+    Thread 4
+      pc=0x00020310 sp=0x00005fc4 fp=0x00005fc8 r0=0x00000000 r1=0x00000000 r2=0x00000000 r3=0x00000000
+      #0   0x00020310  registers           emit at emit.c:40 in app
+      #1   0x00020110  frame size          value at value.c:20 in app
+      #2   0x00020120  frame size          value at value.c:20 in app
+      #3   0x00020110  frame size          value at value.c:20 in app
+      #4   0x00020010  frame size          main at main.c:10 in app
+      end of the stack
+
+    """
+
+  with_recursion(() => {
+    expect run_command("show o/one.dump --symbols o --fold") == CommandResult { stdout }
+  })
+}
+
+test "show folds whole rounds of two frames, and prints the blamed one" with scenarios {
+  stdout = """
+    o/two.dump: stack overflow, in thread 1
+
+    Modules
+      0x00020000  app, build a1: symbols match
+
+    Thread 1 (failed)
+      pc=0x00020310 sp=0x00008f7c fp=0x00008f80 r0=0x00000000 r1=0x00000000 r2=0x00000000 r3=0x00000000
+      #0   0x00020310  registers           emit at emit.c:40 in app
+      #1   0x00020110  frame size          value at value.c:20 in app
+      #2   0x00020210  frame size          list at list.c:30 in app
+      ... #3 to #8 repeat #1 to #2 (4 rounds in all)
+      #9   0x00020110  frame size          value at value.c:20 in app
+      #10  0x00020010  frame size          main at main.c:10 in app
+      end of the stack
+      blamed: #2
+
+    """
+
+  with_recursion(() => {
+    expect run_command("show o/two.dump --symbols o --shared shared.txt --fold")
+      == CommandResult { stdout }
+  })
+}
+
+test "show folds the round that covers the most frames" with scenarios {
+  stdout = """
+    o/most.dump: stack overflow, in thread 1
+
+    Modules
+      0x00020000  app, build a1: symbols match
+
+    Thread 1 (failed)
+      pc=0x00020310 sp=0x00008f10 fp=0x00008f14 r0=0x00000000 r1=0x00000000 r2=0x00000000 r3=0x00000000
+      #0   0x00020310  registers           emit at emit.c:40 in app
+      #1   0x00020110  frame size          value at value.c:20 in app
+      #2   0x00020110  frame size          value at value.c:20 in app
+      #3   0x00020110  frame size          value at value.c:20 in app
+      #4   0x00020210  frame size          list at list.c:30 in app
+      ... #5 to #12 repeat #1 to #4 (3 rounds in all)
+      #13  0x00020120  frame size          value at value.c:20 in app
+      ... #14 to #18 repeat #13 (6 rounds in all)
+      #19  0x00020010  frame size          main at main.c:10 in app
+      end of the stack
+
+    """
+
+  with_recursion(() => {
+    expect run_command("show o/most.dump --symbols o --fold") == CommandResult { stdout }
+  })
+}
+
+test "show folds a round of eight frames, but not of nine" with scenarios {
+  stdout = """
+    o/long.dump: stack overflow, in thread 1
+
+    Modules
+      0x00020000  app, build a1: symbols match
+
+    Thread 1 (failed)
+      pc=0x00020310 sp=0x00008ec8 fp=0x00008ecc r0=0x00000000 r1=0x00000000 r2=0x00000000 r3=0x00000000
+      #0   0x00020310  registers           emit at emit.c:40 in app
+      #1   0x00020110  frame size          value at value.c:20 in app
+      #2   0x00020114  frame size          value at value.c:20 in app
+      #3   0x00020118  frame size          value at value.c:20 in app
+      #4   0x0002011c  frame size          value at value.c:20 in app
+      #5   0x00020120  frame size          value at value.c:20 in app
+      #6   0x00020124  frame size          value at value.c:20 in app
+      #7   0x00020128  frame size          value at value.c:20 in app
+      #8   0x0002012c  frame size          value at value.c:20 in app
+      ... #9 to #24 repeat #1 to #8 (3 rounds in all)
+      #25  0x00020010  frame size          main at main.c:10 in app
+      end of the stack
+
+    Thread 2
+      pc=0x00020310 sp=0x00007ea4 fp=0x00007ea8 r0=0x00000000 r1=0x00000000 r2=0x00000000 r3=0x00000000
+      #0   0x00020310  registers           emit at emit.c:40 in app
+      #1   0x00020110  frame size          value at value.c:20 in app
+      #2   0x00020114  frame size          value at value.c:20 in app
+      #3   0x00020118  frame size          value at value.c:20 in app
+      #4   0x0002011c  frame size          value at value.c:20 in app
+      #5   0x00020120  frame size          value at value.c:20 in app
+      #6   0x00020124  frame size          value at value.c:20 in app
+      #7   0x00020128  frame size          value at value.c:20 in app
+      #8   0x0002012c  frame size          value at value.c:20 in app
+      #9   0x00020130  frame size          value at value.c:20 in app
+      #10  0x00020110  frame size          value at value.c:20 in app
+      #11  0x00020114  frame size          value at value.c:20 in app
+      #12  0x00020118  frame size          value at value.c:20 in app
+      #13  0x0002011c  frame size          value at value.c:20 in app
+      #14  0x00020120  frame size          value at value.c:20 in app
+      #15  0x00020124  frame size          value at value.c:20 in app
+      #16  0x00020128  frame size          value at value.c:20 in app
+      #17  0x0002012c  frame size          value at value.c:20 in app
+      #18  0x00020130  frame size          value at value.c:20 in app
+      #19  0x00020110  frame size          value at value.c:20 in app
+      #20  0x00020114  frame size          value at value.c:20 in app
+      #21  0x00020118  frame size          value at value.c:20 in app
+      #22  0x0002011c  frame size          value at value.c:20 in app
+      #23  0x00020120  frame size          value at value.c:20 in app
+      #24  0x00020124  frame size          value at value.c:20 in app
+      #25  0x00020128  frame size          value at value.c:20 in app
+      #26  0x0002012c  frame size          value at value.c:20 in app
+      #27  0x00020130  frame size          value at value.c:20 in app
+      #28  0x00020010  frame size          main at main.c:10 in app
+      end of the stack
+
+    """
+
+  with_recursion(() => {
+    expect run_command("show o/long.dump --symbols o --fold") == CommandResult { stdout }
+  })
+}
+
+test "a frame with another warning isn't a repeat" with scenarios {
+  stdout = """
+    o/warned.dump: stack overflow, in thread 1
+
+    Modules
+      0x00020000  app, build a1: symbols match
+      0x00030000  plug, build b1: no symbols
+
+    Thread 1 (failed)
+      pc=0x00030030 sp=0x00008fa8 fp=0x00008fac r0=0x00000000 r1=0x00000000 r2=0x00000000 r3=0x00000000
+      #0   0x00030030  registers           plug+0x30
+      #1   0x00030010  frame link          plug+0x10
+           calls may be missing: the link passes what may be plug+0x20 (guess)
+      ... #2 to #3 repeat #1 (3 rounds in all)
+      #4   0x00030010  frame link          plug+0x10
+           calls may be missing: the link passes what may be plug+0x40 (guess)
+      #5   0x00020010  frame link          main at main.c:10 in app
+      end of the stack
+
+    """
+
+  with_recursion(() => {
+    expect run_command("show o/warned.dump --symbols o --fold") == CommandResult { stdout }
+  })
+}
+
+test "without --fold, every frame is printed" with scenarios {
+  stdout = """
+    o/two.dump: stack overflow, in thread 1
+
+    Modules
+      0x00020000  app, build a1: symbols match
+
+    Thread 1 (failed)
+      pc=0x00020310 sp=0x00008f7c fp=0x00008f80 r0=0x00000000 r1=0x00000000 r2=0x00000000 r3=0x00000000
+      #0   0x00020310  registers           emit at emit.c:40 in app
+      #1   0x00020110  frame size          value at value.c:20 in app
+      #2   0x00020210  frame size          list at list.c:30 in app
+      #3   0x00020110  frame size          value at value.c:20 in app
+      #4   0x00020210  frame size          list at list.c:30 in app
+      #5   0x00020110  frame size          value at value.c:20 in app
+      #6   0x00020210  frame size          list at list.c:30 in app
+      #7   0x00020110  frame size          value at value.c:20 in app
+      #8   0x00020210  frame size          list at list.c:30 in app
+      #9   0x00020110  frame size          value at value.c:20 in app
+      #10  0x00020010  frame size          main at main.c:10 in app
+      end of the stack
+
+    """
+
+  with_recursion(() => {
+    expect run_command("show o/two.dump --symbols o") == CommandResult { stdout }
+  })
+}
+
+test "group doesn't take --fold" with scenarios {
+  with_recursion(() => {
+    ran = run_command("group o/two.dump --symbols o --fold")
+    expect ran.exit_code == 2 and ran.stdout == "" and ran.stderr.contains("--fold")
+  })
+}

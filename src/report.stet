@@ -1,15 +1,19 @@
 // Describes one dump: why it failed, its modules, and each thread's calls. Names from the files
 // appear as they are, so a line has to be made safe before it goes to a terminal.
+import printf
 import ./blame
 import ./dump { Dump, Module, Registers }
+import ./fold { Run }
 import ./library { Library }
 import ./machine { word_text }
 import ./place
 import ./routines { Routines }
-import ./unwind { Frame, Gap, Method, Trace }
+import ./unwind { Call, Frame, Gap, Method, Trace }
+
+pub data Options { shared: Routines? = none, folds: Bool = false }
 
 // Every frame repeats its names, so a small dump can have a report that wouldn't fit in memory.
-pub fn write(name: Str, dump: Dump, library: Library, shared: Routines?, add_line: fn(Str)) {
+pub fn write(name: Str, dump: Dump, library: Library, options: Options, add_line: fn(Str)) {
   add_line("{name}: {dump.reason}, in thread {dump.failed_thread().id}")
   if not dump.modules.entries.is_empty() {
     add_line("")
@@ -21,9 +25,9 @@ pub fn write(name: Str, dump: Dump, library: Library, shared: Routines?, add_lin
   }
 
   // The thread that failed comes first, since it's the one that the reader is looking for.
-  write_thread(dump, library, shared, dump.failed_index, add_line)
+  write_thread(dump, library, options, dump.failed_index, add_line)
   for index in 0..dump.threads.size {
-    if index != dump.failed_index { write_thread(dump, library, shared, index, add_line) }
+    if index != dump.failed_index { write_thread(dump, library, options, index, add_line) }
   }
 }
 
@@ -37,7 +41,7 @@ fn module_text(module: Module, library: Library) -> Text {
   "{title}: no symbols (ignored those for build {others.join(", ")})"
 }
 
-fn write_thread(dump: Dump, library: Library, shared: Routines?, index: Size, add_line: fn(Str)) {
+fn write_thread(dump: Dump, library: Library, options: Options, index: Size, add_line: fn(Str)) {
   thread = dump.threads[index]
   title = if index == dump.failed_index {
     "Thread {thread.id} (failed)"
@@ -50,17 +54,52 @@ fn write_thread(dump: Dump, library: Library, shared: Routines?, index: Size, ad
   add_line("  {registers_text(thread.registers)}")
 
   trace = unwind.walk(dump, thread, library)
-  for number, call in trace.calls {
-    add_line(frame_line(number, call.frame, "{place.of(dump, library, call.frame.address)}"))
-    for gap in call.gaps {
-      add_line("       calls may be missing: {gap_text(gap, dump, library)}")
+  if options.folds {
+    for run in folded(dump, library, trace.calls) {
+      for number in run.start..run.repeats {
+        write_call(dump, library, number, trace.calls[number], add_line)
+      }
+
+      if run.repeats < run.end { add_line(fold_line(run)) }
     }
+  } else {
+    for number, call in trace.calls { write_call(dump, library, number, call, add_line) }
   }
 
   add_line(if trace.is_complete { "  end of the stack" } else { "  no caller could be found" })
-  if index == dump.failed_index and shared is some(listed) {
+  if index == dump.failed_index and options.shared is some(listed) {
     add_line("  blamed: #{blame.of(dump, library, listed, trace.calls).frame_number()}")
   }
+}
+
+fn write_call(dump: Dump, library: Library, number: Int, call: Call, add_line: fn(Str)) {
+  add_line(frame_line(number, call.frame, "{place.of(dump, library, call.frame.address)}"))
+  for gap in call.gaps {
+    add_line("       calls may be missing: {gap_text(gap, dump, library)}")
+  }
+}
+
+fn folded(dump: Dump, library: Library, calls: [Call]) -> List<Run> {
+  fold.runs(calls.size, (a, b) => are_alike(dump, library, calls[a], calls[b]))
+}
+
+// Whether two frames are printed alike, but for their numbers. How they were found counts too, or
+// a guess could pass for a repeat of a frame that isn't one.
+fn are_alike(dump: Dump, library: Library, a: Call, b: Call) -> Bool {
+  a.frame.address == b.frame.address
+    and a.frame.found_by == b.frame.found_by
+    and a.frame.is_guess == b.frame.is_guess
+    and (a.gaps == b.gaps
+      or printed_gaps(dump, library, a.gaps) == printed_gaps(dump, library, b.gaps))
+}
+
+fn printed_gaps(dump: Dump, library: Library, gaps: [Gap]) -> List<Text> {
+  gaps.map(gap => printf.replace_control_chars(gap_text(gap, dump, library)))
+}
+
+fn fold_line(run: Run) -> Text {
+  round = if run.round_size() == 1 { "#{run.start}" } else { "#{run.start} to #{run.repeats - 1}" }
+  "  ... #{run.repeats} to #{run.end - 1} repeat {round} ({run.rounds()} rounds in all)"
 }
 
 fn registers_text(registers: Registers) -> Text {

@@ -3,7 +3,7 @@ import ./samples
 
 fn lines(name: Str, dump: Dump, library: Library) -> List<Text> {
   var all = List<Text>()
-  write(name, dump, library, none, line => all.push(line))
+  write(name, dump, library, Options {}, line => all.push(line))
   all
 }
 
@@ -118,7 +118,7 @@ test "a report isn't held in memory" {
 
   printed = tasks.isolated(limits: tasks.Limits { memory: 4 << 20 }, () => {
     var size = 0
-    write("d.dump", made.dump, made.library, none, line => { size += line.size })
+    write("d.dump", made.dump, made.library, Options {}, line => { size += line.size })
     size
   })
 
@@ -166,4 +166,58 @@ test "every frame and gap of a walk is printed, and so is how it ended" (
 
   ending = if trace.is_complete { "  end of the stack" } else { "  no caller could be found" }
   expect printed[next..] == [ending]
+}
+
+// The tests below are about folding.
+
+// Returns the lines below the registers of a dump's only thread.
+fn stack_lines(made: samples.Sample, options: Options = Options { folds: true }) -> List<Text> {
+  var all = List<Text>()
+  write("d.dump", made.dump, made.library, options, line => {
+    if line.starts_with("  pc=") { all.clear() } else { all.push(line) }
+  })
+
+  all
+}
+
+test "a scanned frame isn't a repeat of the one that the thread stopped in" {
+  made = samples.sample("call codec+16 frame 0;".repeat(4) + "stop codec+16 frame 0")
+  expect stack_lines(made) == [
+    "  #0   0x00020010  registers           codec+0x10",
+    "  #1   0x00020010  scan (guess)        codec+0x10",
+    "  ... #2 to #4 repeat #1 (4 rounds in all)",
+    "  no caller could be found",
+  ]
+}
+
+test "a fold doesn't hide where links give way to a scan" {
+  made = samples.sample(
+    "call codec+16 frame 4 linked;".repeat(7) + "stop codec+32 frame 4 linked; write $sp+24 1"
+  )
+
+  expect stack_lines(made) == [
+    "  #0   0x00020020  registers           codec+0x20",
+    "  #1   0x00020010  frame link          codec+0x10",
+    "  ... #2 to #3 repeat #1 (3 rounds in all)",
+    "  #4   0x00020010  scan (guess)        codec+0x10",
+    "  ... #5 to #7 repeat #4 (4 rounds in all)",
+    "  no caller could be found",
+  ]
+}
+
+test "frames repeat if their warnings are printed alike, though they name other calls" {
+  modules = samples.modules
+    .replace(" copy\n", " a\tb\n")
+    .replace(" render\n", " a\u{1}b\n")
+    .replace("copy.c:50", "render.c:30")
+  thread = "call codec+16 frame 8 linked;".repeat(3)
+    + "stop codec+32 frame 8 linked;"
+    + "write $sp+12 app+0x504; write $sp+24 app+0x508; write $sp+36 app+0x304"
+
+  expect stack_lines(samples.from_scenario(modules + samples.dump_text("d", thread)))[1..] == [
+    "  #1   0x00020010  frame link          codec+0x10",
+    "       calls may be missing: the link passes what may be a\tb at render.c:30 in app (guess)",
+    "  ... #2 to #3 repeat #1 (3 rounds in all)",
+    "  end of the stack",
+  ]
 }
