@@ -221,3 +221,66 @@ test "frames repeat if their warnings are printed alike, though they name other 
     "  end of the stack",
   ]
 }
+
+// Puts back the frames that each fold line stands for, going by the text alone.
+fn unfolded(printed: [Text]) -> Text {
+  var frames = List<Text>(), ending = ""
+  for line in printed {
+    if line.starts_with("  #") {
+      expect line.starts_with("  #{frames.size} ")
+      frames.push(line[7..])
+    } else if line.starts_with("  ... ") {
+      numbers = line.words().filter_map(word => word.trim_prefix("#").trim_prefix("(").to_int())
+      [first, last, start, ..] = numbers else panic("a fold line has four or five numbers")
+      expect first == frames.size and numbers[numbers.size - 2] == first - 1
+
+      round = copy frames[start..]
+      for _ in 1..numbers[numbers.size - 1] { frames.extend(round) }
+      expect last == frames.size - 1
+    } else if line.starts_with("       calls") {
+      frames[frames.size - 1].add("\n{line}")
+    } else {
+      ending.add("\n{line}")
+    }
+  }
+
+  List.filled_by(frames.size, n => "  #{n}".pad_end(7) + frames[n]).join("\n") + ending
+}
+
+type Round = List<Code> where it.size <= 3
+type Times = Int where 1 <= it <= 6
+type Recursion = List<(Round, Times)> where it.size <= 3
+
+test "folding loses nothing, and leaves the blamed frame" (
+  rounds: Recursion,
+  stop: Code,
+  hole: Distance?,
+) {
+  var text = ""
+  for (round, times) in rounds {
+    text.add(round.map(call => "call {call.words};").join("").repeat(times))
+  }
+
+  text.add("stop {stop.words}")
+  if hole is some(at) { text.add("; omit $sp+{at}..$sp+{at + 6}") }
+  made = samples.sample(text)
+  shared = samples.listed("function copy\nmodule codec")
+  printed = stack_lines(made, Options { shared, folds: true })
+  expect unfolded(printed) == stack_lines(made, Options { shared }).join("\n")
+
+  blamed = try (try printed.last()).strip_prefix("  blamed: ")
+  expect printed.any(line => line.starts_with("  {blamed} "))
+}
+
+test "a frame that's reached through a scan isn't a repeat of one that isn't" {
+  made = samples.sample("call app+0x510; call codec+16 frame 0;".repeat(4) + "stop app+0x510")
+  expect stack_lines(made) == [
+    "  #0   0x00010510  registers           copy at copy.c:50 in app",
+    "  #1   0x00020010  frame size          codec+0x10",
+    "  #2   0x00010510  scan (guess)        copy at copy.c:50 in app",
+    "  #3   0x00020010  frame size (guess)  codec+0x10",
+    "  ... #4 to #7 repeat #2 to #3 (3 rounds in all)",
+    "  #8   0x00010510  scan (guess)        copy at copy.c:50 in app",
+    "  end of the stack",
+  ]
+}

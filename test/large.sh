@@ -25,6 +25,7 @@ awk 'BEGIN {
 "$PROGRAM" show made/deep.dump --symbols made > deep
 test "$(grep -c ' frame size  ' deep)" = 199999
 test "$(tail -n 1 deep)" = '  end of the stack'
+timeout 30 "$PROGRAM" show made/deep.dump --symbols made --fold | cmp - deep
 "$PROGRAM" show made/deep.dump > scanned
 test "$(grep -c ' scan (guess) ' scanned)" = 199999
 
@@ -57,6 +58,9 @@ awk 'BEGIN {
 }' > scenario
 "$PROGRAM" make scenario --out made > /dev/null
 test "$("$PROGRAM" show made/long.dump | grep -c ' scan (guess) ')" = 20000
+timeout 30 "$PROGRAM" show made/long.dump --fold > folded
+test "$(grep -c '^  #' folded)" = 2
+grep -qxF '  ... #2 to #20000 repeat #1 (20000 rounds in all)' folded
 
 # A file of the wrong kind is skipped like any other, even if it's larger than memory.
 # This takes its first bytes, the kind that's wanted, and the arguments that lead to it.
