@@ -4,7 +4,7 @@ import ./envelope
 import ./machine { Range, Word }
 import ./memory { Memory }
 import ./range_map { Entry, Overlap, RangeMap }
-import ./symbols { Build }
+import ./symbols { Build, Name }
 
 pub const general_register_count = 4
 
@@ -14,7 +14,7 @@ pub data Registers { pc: Word, sp: Word, fp: Word, general: [Word; general_regis
 pub data Thread { id: Word, registers: Registers, stack: Range }
   where stack.start % machine.word_size == 0, stack.end % machine.word_size == 0
 
-pub data Module { name: Text, build: Build }
+pub data Module { name: Name, build: Build }
 
 pub data Dump {
   modules: RangeMap<Module>,

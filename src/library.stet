@@ -3,7 +3,7 @@
 import ./dump { Module }
 import ./machine { Word }
 import ./range_map { RangeMap }
-import ./symbols { Build, FrameShape, SourceLine, Symbols }
+import ./symbols { Build, FrameShape, Name, SourceLine, Symbols }
 
 pub type Library { by_build: Map<Build, Symbols> = Map(), longest_id: Size = 0 }
   claim every build, symbols in @by_build { symbols.build == build }
@@ -36,7 +36,7 @@ fn Library.symbols_of(self, build: Build) -> read Symbols? {
 pub fn Library.has(self, build: Build) -> Bool { @by_build.has(build) }
 
 // What this build's own symbols say about an offset.
-pub spec fn Library.function_at(self, build: Build, offset: Int) -> Text? {
+pub spec fn Library.function_at(self, build: Build, offset: Int) -> Name? {
   (try @by_build.get(build)).functions.value_at(offset)
 }
 
@@ -80,7 +80,7 @@ pub fn Library.locate(self, modules: RangeMap<Module>, address: Int) -> Location
 
 pub fn Location.has_symbols(self) -> Bool { @symbols is not none }
 
-pub fn Location.function(self) -> read Text? {
+pub fn Location.function(self) -> read Name? {
   claim if @symbols is some(own) { own.functions.gives(@offset, result) } else { result is none }
 
   (try @symbols).functions.at(@offset)?.value

@@ -11,7 +11,7 @@ fn symbols_of(name: Str, build: Str, function: Str = "main") -> Symbols {
 
 // Build 00a1 of app is loaded at 0x1000.
 fn app_loaded() -> RangeMap<Module> {
-  module = Module { name: "app", build: Build { id: Frozen.of([0x00, 0xa1]) } }
+  module = Module { name: Frozen.of("app"), build: Build { id: Frozen.of([0x00, 0xa1]) } }
   RangeMap.of([
     range_map.Entry { range: machine.Range { start: 0x1000, end: 0x1100 }, value: module },
   ])
@@ -24,7 +24,7 @@ test "an address is looked up by its offset in the module" {
 
   modules = app_loaded()
   location = try library.locate(modules, 0x1014)
-  expect location.offset == 0x14 and location.function() == "main"
+  expect location.offset == 0x14 and location.function() == Frozen.of("main")
   expect location.line()?.number == 3 and location.frame_shape()?.size == 8
   expect (try library.locate(modules, 0x1020)).function() is none
   expect library.locate(modules, each(0xfff, 0x1100)) is none

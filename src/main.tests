@@ -22,7 +22,7 @@ test "make writes a symbol file for each module that has symbols" with scenarios
     write_file("in", two_modules)
     expect run_command("make in -o new/out") == CommandResult { stdout: "wrote app-a1.sym\n" }
 
-    expect symbols.decode(saved("new/out/app-a1.sym")).functions.at(8)?.value == "main"
+    expect symbols.decode(saved("new/out/app-a1.sym")).functions.at(8)?.value == Frozen.of("main")
   })
 }
 
@@ -161,7 +161,7 @@ test "group lists the dumps that it could read" with scenarios {
 test "a name can't forge a line of a frame, a group or a complaint" with scenarios {
   with_sample(() => {
     known = symbols.decode(saved("out/app-a1.sym"))
-    functions = known.functions.map(name => "{name}\n\u{1b}")
+    functions = known.functions.map(name => Frozen.of("{name}\n\u{1b}"))
     write_file("out/app-a1.sym", symbols.Symbols { ..known, functions }.encode())
     write_file("out/a\nb.sym", "")
 

@@ -2,11 +2,11 @@
 import ./dump { Dump, Module }
 import ./library { Library }
 import ./machine { Word }
-import ./symbols { SourceLine }
+import ./symbols { Name, SourceLine }
 
 pub type Place =
-  | source(module_name: Text, function: Text?, line: SourceLine)
-  | code(module: Module, function: Text?, offset: Word)  // in a module, on no known line
+  | source(module_name: Name, function: Name?, line: SourceLine)
+  | code(module: Module, function: Name?, offset: Word)  // in a module, on no known line
   | outside(Word)                                        // in no module
 
 pub fn of(dump: Dump, library: Library, address: Word) -> Place {

@@ -2,6 +2,7 @@
 import printf
 import ./place { Place }
 import ./scenario/statement
+import ./symbols { Name }
 
 pub type Routines { modules: Patterns = Patterns {}, functions: Patterns = Patterns {} }
 
@@ -39,7 +40,7 @@ pub fn Routines.has(self, at: Place) -> Bool {
   }
 }
 
-fn Routines.has_either(self, module_name: Str, function: Text?) -> Bool {
+fn Routines.has_either(self, module_name: Str, function: Name?) -> Bool {
   @modules.has(as_printed(module_name))
     or (function is some(name) and @functions.has(as_printed(name)))
 }

@@ -1,7 +1,9 @@
 import ./samples { listed }
 import ./symbols { SourceLine }
 
-fn in_function(name: Str) -> Place { :source("app", name, SourceLine { file: "a.c", number: 1 }) }
+fn in_function(name: Str) -> Place {
+  :source(Frozen.of("app"), Frozen.of(name), SourceLine { file: Frozen.of("a.c"), number: 1 })
+}
 
 test "a name matches whole, and only a final star matches any ending" {
   (pattern, name, is_shared) = each(

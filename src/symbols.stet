@@ -15,7 +15,10 @@ pub Build is Shown {
   fn text(self) -> Text { codec.hex(@id) }
 }
 
-pub data SourceLine { file: Text, number: LineNumber }
+// A module's, a function's or a file's name. Copies share it, as they do a build identifier.
+pub type Name = Frozen<Text>
+
+pub data SourceLine { file: Name, number: LineNumber }
 pub type LineNumber = Int where it >= 1
 
 // `size` is the distance from sp up to the return address. A linked frame has its caller's fp in
@@ -28,7 +31,7 @@ pub data FrameShape { size: Word, is_linked: Bool }
 pub data Symbols {
   module_name: Text,
   build: Build,
-  functions: RangeMap<Text>,
+  functions: RangeMap<Name>,
   lines: RangeMap<SourceLine>,
   frames: RangeMap<FrameShape>,
 }

@@ -1,7 +1,7 @@
 // Reads a scenario's `module` section.
 import /src/machine { Range, Word }
 import /src/range_map { Entry, RangeMap }
-import /src/symbols { Build, FrameShape, LineNumber, SourceLine, Symbols }
+import /src/symbols { Build, FrameShape, LineNumber, Name, SourceLine, Symbols }
 import ./statement { Section, Statement }
 
 pub data Definition { size: Word, symbols: Symbols }
@@ -21,7 +21,7 @@ pub fn parse(section: Section) -> Definition {
   head.finish()
   if size == 0 { fail head.mistake("a module can't be empty") }
 
-  var functions = List<Entry<Text>>()
+  var functions = List<Entry<Name>>()
   var lines = List<Entry<SourceLine>>()
   var frames = List<Entry<FrameShape>>()
   for each_statement in section.body {
@@ -29,7 +29,7 @@ pub fn parse(section: Section) -> Definition {
     match line.keyword {
       "function" => {
         range = read_offsets(edit line, size)
-        functions.push(Entry { range, value: line.remainder("a function's name") })
+        functions.push(Entry { range, value: Frozen.of(line.remainder("a function's name")) })
       }
       "line" => {
         range = read_offsets(edit line, size)
@@ -91,7 +91,7 @@ fn parse_source_line(text: Str) -> SourceLine? {
   (file, digits) = text.cut_last(':')
   if file.is_empty() { return none }
 
-  SourceLine { file, number: try LineNumber.of(try (try digits).parse_digits(10)) }
+  SourceLine { file: Frozen.of(file), number: try LineNumber.of(try (try digits).parse_digits(10)) }
 }
 
 fn table_of<T>(head: Statement, what: Str, take entries: List<Entry<T>>) -> RangeMap<T> {

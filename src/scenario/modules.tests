@@ -16,8 +16,9 @@ test "a module's tables may come in any order" {
 
   found = definition.symbols
   expect definition.size == 0x100 and found.module_name == "app" and "{found.build}" == "0a1b"
-  expect found.functions.entries.map(entry => entry.value) == ["main", "List::add(int, int)"]
-  expect found.lines.at(0x4f)?.value == SourceLine { file: "c:/my src/list.cc", number: 12 }
+  expect found.functions.entries.map(entry => "{entry.value}") == ["main", "List::add(int, int)"]
+  expect found.lines.at(0x4f)?.value
+    == SourceLine { file: Frozen.of("c:/my src/list.cc"), number: 12 }
   expect found.frames.at(0x47)?.value == FrameShape { size: 0, is_linked: false }
   expect found.frames.at(0x48)?.value == FrameShape { size: 24, is_linked: true }
 }

@@ -41,7 +41,10 @@ pub fn load(
 }
 
 pub fn Process.modules(self) -> RangeMap<Module> {
-  @loaded.map(each => Module { name: each.symbols.module_name, build: each.symbols.build })
+  @loaded.map(each => Module {
+    name: Frozen.of(each.symbols.module_name),
+    build: each.symbols.build,
+  })
 }
 
 pub fn Process.frame_shape(self, address: Word) -> FrameShape? {

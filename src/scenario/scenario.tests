@@ -28,7 +28,7 @@ test "a dump holds what its section describes" {
 
   made = try scenario.dumps.get("d")
   expect scenario.files().map(file => file.name) == ["app-a1.sym", "d.dump"]
-  expect made.modules.at(0x10ff)?.value.name == "app" and made.modules.at(0x1100) is none
+  expect made.modules.at(0x10ff)?.value.name == Frozen.of("app") and made.modules.at(0x1100) is none
   expect made.failed_thread().id == 9 and made.reason == "bad read at 0x0"
   expect made.failed_thread().registers
     == Registers { pc: 0x1090, sp: 0x9fe4, fp: 0x9ff8, general: [0, 0, 0, 0x9fe8] }
