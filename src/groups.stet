@@ -1,11 +1,11 @@
 // Groups dumps by the place where they failed, or else by the code that called the shared routines.
-import printf
 import ./blame
 import ./dump { Dump }
 import ./library { Library }
 import ./place { Place }
 import ./routines { Routines }
-import ./unwind { Call, Gap, RealFrame }
+import ./unwind { Call, RealFrame }
+import ./warning { Warning, Wordings }
 
 // An address outside every module says little, since all calls to a null pointer have the same one.
 // So such a site also has its caller, which can only be found by a scan. If that scan passed a
@@ -17,7 +17,7 @@ pub data Site {
   passed_call: Place? = none,
   lacks_memory: Bool = false,
   is_guess: Bool = false,
-  warnings: List<Text> = [],
+  warnings: List<Warning> = [],
 }
 
 // All that's kept of a dump, so that many can be grouped without being in memory together.
@@ -114,38 +114,26 @@ fn own_site(dump: Dump, library: Library) -> Site {
 }
 
 // Each line comes once, where it's first called for.
-fn warnings_of(dump: Dump, library: Library, calls: [Call]) -> List<Text> {
+fn warnings_of(dump: Dump, library: Library, calls: [Call]) -> List<Warning> {
   claim terminates
   claim result.is_empty() == every call in calls { call.gaps.is_empty() }
   claim every call in calls {
-    every gap in call.gaps { result.has(warning(dump, library, gap)) }
+    every gap in call.gaps {
+      any kept in result { kept.wording() == warning.of(dump, library, gap).wording() }
+    }
   }
 
   claim every i in 0..result.size {
-    every j in 0..i { result[i] != result[j] }
+    every j in 0..i { result[i].wording() != result[j].wording() }
   }
 
   // A deep stack can repeat a gap at every frame, and its line may have a long build identifier.
-  var warnings = Set<Text>()
-  for gap in Set.of(calls.flat_map(call => call.gaps)) { warnings.put(warning(dump, library, gap)) }
+  var warnings = Set<Warning>(), wordings = Wordings.new()
+  for gap in Set.of(calls.flat_map(call => call.gaps)) {
+    warnings.put(wordings.first_like(warning.of(dump, library, gap)))
+  }
 
   warnings.into_list()
-}
-
-// Warnings are the same if they're printed alike. So unlike a report's, they have no stack address.
-fn warning(dump: Dump, library: Library, gap: Gap) -> Text {
-  printf.replace_control_chars(match gap {
-    :missing_memory(_) => lacks_memory_text
-    :passed_over(call) => passing_text("link", place.of(dump, library, call))
-    :scanned_past(call) => passing_text("scan", place.of(dump, library, call))
-    :outside_stack | :not_code(_, _) => "a frame size leads nowhere"
-  })
-}
-
-const lacks_memory_text = "the dump lacks part of the stack"
-
-fn passing_text(method: Str, call: Place) -> Text {
-  "the {method} passes what may be {place_text(call)} (guess)"
 }
 
 // With no guess and no warning, the blame falls on the innermost real call that isn't shared.
@@ -199,37 +187,43 @@ pub fn group(crashes: [Crash]) -> List<Group> {
   groups
 }
 
-// As in a report, a line has to be made safe before it goes to a terminal.
-pub fn lines(groups: [Group]) -> List<Text> {
-  var out = List<Text>()
-  for each in groups {
-    if not out.is_empty() { out.push("") }
-    mark = if each.site.is_guess { " (guess)" } else { "" }
-    out.push("{each.crashes.size.with_noun("dump", "dumps")}{mark}: {place_text(each.site.place)}")
-    for text in each.site.warnings { out.push("  calls may be missing: {text}") }
-    if each.site.lacks_memory { out.push("  calls may be missing: {lacks_memory_text}") }
-    if each.site.passed_call is some(call) {
-      out.push("  calls may be missing: {passing_text("scan", call)}")
-    }
-
-    if each.site.guessed_caller is some(caller) {
-      out.push("  caller, by scan (guess): {place_text(caller)}")
-    }
-
-    if each.crashes.any(crash => crash.lacks_caller) {
-      out.push("  no caller outside the shared routines was found")
-    }
-
-    for crash in each.crashes {
-      out.push("  {crash.name}: {crash.reason}")
-      if crash.stopped is some(at) { out.push("    stopped: {place_text(at)}") }
-    }
+// Makes different dumps' warnings equal if they're printed alike.
+fn with_common_warnings(take crashes: List<Crash>) -> List<Crash> {
+  var wordings = Wordings.new()
+  for edit crash in crashes {
+    for edit each in crash.site.warnings { each = wordings.first_like(each) }
   }
 
-  out
+  crashes
 }
 
-// An offset only means something in one build, and two groups may differ in nothing else.
-fn place_text(at: Place) -> Text {
-  if at is :code(module, _, _) { "{at}, build {module.build}" } else { "{at}" }
+// As with a report, the lines may not fit in memory together, and each has to be made safe before
+// it goes to a terminal.
+pub fn write(take crashes: List<Crash>, add_line: fn(Str)) {
+  for index, each in group(with_common_warnings(crashes)) {
+    if index > 0 { add_line("") }
+    each.write(add_line)
+  }
 }
+
+fn Group.write(self, add_line: fn(Str)) {
+  mark = if @site.is_guess { " (guess)" } else { "" }
+  add_line("{@crashes.size.with_noun("dump", "dumps")}{mark}: {@site.place.text_with_build()}")
+  for each in @site.warnings { add_line(warning_line(each)) }
+  if @site.lacks_memory { add_line(warning_line(:lacks_memory)) }
+  if @site.passed_call is some(call) { add_line(warning_line(:scan_passes(call))) }
+  if @site.guessed_caller is some(caller) {
+    add_line("  caller, by scan (guess): {caller.text_with_build()}")
+  }
+
+  if @crashes.any(crash => crash.lacks_caller) {
+    add_line("  no caller outside the shared routines was found")
+  }
+
+  for crash in @crashes {
+    add_line("  {crash.name}: {crash.reason}")
+    if crash.stopped is some(at) { add_line("    stopped: {at.text_with_build()}") }
+  }
+}
+
+fn warning_line(each: Warning) -> Text { "  calls may be missing: {each.wording()}" }

@@ -1,3 +1,4 @@
+import tasks
 import ./report
 import ./samples
 import ./scenario/scenario
@@ -31,11 +32,16 @@ fn grouped(threads: [Str], list: Str? = none) -> Text {
 }
 
 fn grouped_scenario(text: Str, list: Str? = none) -> Text {
-  made = scenario.parse(text)
+  var lines = List<Text>()
+  write(crashes_of(scenario.parse(text), list), line => lines.push(line))
+  lines.join("\n")
+}
+
+fn crashes_of(made: scenario.Scenario, list: Str?) -> List<Crash> {
   var library = Library.new()
   for symbols in made.symbols { library.add(symbols) }
   shared = list.map(listed => samples.listed(listed))
-  lines(group(made.dumps.map((name, each) => crash_of(name, each, library, shared)))).join("\n")
+  made.dumps.map((name, each) => crash_of(name, each, library, shared))
 }
 
 test "one source line is one place, whatever the instruction, the caller or the build" {
@@ -296,6 +302,54 @@ test "warnings that are printed alike are the same" {
     .replace("copy.c:50", "render.c:30")
   text = modules + samples.dump_text("d", passing(["app+0x504", "app+0x304"]))
   expect grouped_scenario(text, "module codec").count("calls may be missing") == 1
+}
+
+test "dumps share a group if their warnings are printed alike, though their places differ" {
+  (function, file) = each(("a\u{1}b at c", "d"), ("a\tb", "c at d"))
+  modules = samples.modules
+    .replace(" copy\n", " a\tb at c\n")
+    .replace("copy.c:50", "d:30")
+    .replace(" render\n", " {function}\n")
+    .replace("render.c", file)
+  text = modules
+    + samples.dump_text("0", passing(["app+0x504"]))
+    + samples.dump_text("1", passing(["app+0x304"]))
+
+  expect grouped_scenario(text, "module codec").starts_with("""
+    2 dumps: load at load.c:20 in app
+      calls may be missing: the link passes what may be a\u{fffd}b at c at d:30 in app (guess)
+      0: bad read
+    """)
+}
+
+test "a long name doesn't cost memory again for each warning" {
+  count = 300
+  long = "ab".repeat(25_000)
+  functions = List.filled_by(count, i => "function {4 * i}..{4 * i + 4} f{i}\n").join("")
+  (module, body): (Text, Text) = each(
+    ("{long} b1", ""),
+    ("wide {long}", ""),
+    ("wide b1", "function 0..0x1000 {long}\n"),
+    ("wide b1", "line 0..0x1000 {long}:1\n{functions}"),
+  )
+
+  thread = "call app+0x210;"
+    + "call codec+0 frame 8 linked;".repeat(count)
+    + "stop codec+0 frame 8 linked;"
+    + List.filled_by(count, i => "write $sp+{12 * i} {0x30004 + 4 * i};").join("")
+  section = samples.dump_text("d", thread).replace("thread 1", "load {module} at 0x30000\nthread 1")
+  made = scenario.parse("{samples.modules}module {module} size 0x1000\n{body}{section}")
+
+  long_lines = tasks.isolated(limits: tasks.Limits { memory: 4 << 20 }, () => {
+    var seen = 0
+    write(crashes_of(made, "module codec"), line => {
+      if line.size > long.size { seen += 1 }
+    })
+
+    seen
+  })
+
+  expect long_lines == count
 }
 
 table Routine     | words: Str                  | is_shared: Bool {

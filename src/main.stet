@@ -105,7 +105,7 @@ fn group(files: [cli.File], lookup: Lookup) -> u8 {
     crashes.push(groups.crash_of(file.text(), dump, input.library, shared))
   }
 
-  for line in groups.lines(groups.group(crashes)) { print_line(line) }
+  groups.write(crashes, print_line)
   if input.has_skipped { exit_failed } else { exit_ok }
 }
 

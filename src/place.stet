@@ -83,3 +83,8 @@ pub Place is Shown {
     }
   }
 }
+
+// An offset only means something in one build, and two groups may differ in nothing else.
+pub fn Place.text_with_build(self) -> Text {
+  if self is :code(module, _, _) { "{self}, build {module.build}" } else { "{self}" }
+}

@@ -62,6 +62,20 @@ timeout 30 "$PROGRAM" show made/long.dump --fold > folded
 test "$(grep -c '^  #' folded)" = 2
 grep -qxF '  ... #2 to #20000 repeat #1 (20000 rounds in all)' folded
 
+# This dump has 170 kB, and its group's warnings have 500 MB.
+awk 'BEGIN {
+  for (i = 0; i < 5000; i++) name = name "long_name_"
+  print "module " name " 01 size 0x10000\nmodule app 02 size 256\ndump warned"
+  print "load " name " 01 at 0x200000\nload app 02 at 0\nthread 1 stack 0x1000..0x100000"
+  print "call 16 frame 4 linked"
+  for (i = 0; i < 10000; i++) print "call 0x200000 frame 8 linked"
+  print "stop 0x200000 frame 8 linked\nfault overflow"
+  for (i = 0; i < 10000; i++) print "write $sp+" 12 * i " " 2097156 + 4 * i
+}' > scenario
+"$PROGRAM" make scenario --out made > /dev/null
+echo 'module long_*' > list
+test "$("$PROGRAM" group made/warned.dump --shared list | grep -c '^  calls may be missing')" = 10000
+
 # A file of the wrong kind is skipped like any other, even if it's larger than memory.
 # This takes its first bytes, the kind that's wanted, and the arguments that lead to it.
 expect_skipped() {
