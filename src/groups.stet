@@ -128,12 +128,12 @@ fn warnings_of(dump: Dump, library: Library, calls: [Call]) -> List<Warning> {
   }
 
   // A deep stack can repeat a gap at every frame, and its line may have a long build identifier.
-  var warnings = Set<Warning>(), wordings = Wordings.new()
+  var warnings = List<Warning>()
   for gap in Set.of(calls.flat_map(call => call.gaps)) {
-    warnings.put(wordings.first_like(warning.of(dump, library, gap)))
+    warnings.push(warning.of(dump, library, gap))
   }
 
-  warnings.into_list()
+  warning.without_repeats(warnings)
 }
 
 // With no guess and no warning, the blame falls on the innermost real call that isn't shared.
@@ -188,18 +188,52 @@ pub fn group(crashes: [Crash]) -> List<Group> {
 }
 
 // Makes different dumps' warnings equal if they're printed alike.
-fn with_common_warnings(take crashes: List<Crash>) -> List<Crash> {
-  var wordings = Wordings.new()
-  for edit crash in crashes {
-    for edit each in crash.site.warnings { each = wordings.first_like(each) }
+fn with_common_warnings(crashes: [Crash]) -> List<Crash> {
+  claim terminates
+  claim result.size == crashes.size
+  claim every i in 0..result.size { result[i].differs_only_in_warnings(crashes[i]) }
+  claim every i in 0..result.size {
+    every j in 0..result[i].site.warnings.size {
+      result[i].site.warnings[j].wording() == crashes[i].site.warnings[j].wording()
+    }
   }
 
-  crashes
+  claim every a in result {
+    every b in result {
+      every x in a.site.warnings {
+        every y in b.site.warnings { (x == y) == (x.wording() == y.wording()) }
+      }
+    }
+  }
+
+  var wordings = Wordings.new(), done = List<Crash>()
+  for at, crash in crashes {
+    invariant done.size == at and every i in 0..at { done[i].differs_only_in_warnings(crashes[i]) }
+    invariant every i in 0..at {
+      every j in 0..done[i].site.warnings.size {
+        done[i].site.warnings[j].wording() == crashes[i].site.warnings[j].wording()
+      }
+    }
+
+    invariant every earlier in done {
+      every each in earlier.site.warnings { wordings.has(each) }
+    }
+
+    site = Site { ..crash.site, warnings: wordings.firsts_like(crash.site.warnings) }
+    done.push(Crash { ..crash, site })
+  }
+
+  done
+}
+
+spec fn Crash.differs_only_in_warnings(self, other: Crash) -> Bool {
+  self == Crash { ..other, site: Site { ..other.site, warnings: @site.warnings } }
+    and @site.warnings.size == other.site.warnings.size
 }
 
 // As with a report, the lines may not fit in memory together, and each has to be made safe before
 // it goes to a terminal.
-pub fn write(take crashes: List<Crash>, add_line: fn(Str)) {
+pub fn write(crashes: [Crash], add_line: fn(Str)) {
   for index, each in group(with_common_warnings(crashes)) {
     if index > 0 { add_line("") }
     each.write(add_line)

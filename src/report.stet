@@ -80,7 +80,27 @@ fn write_call(dump: Dump, library: Library, number: Int, call: Call, add_line: f
 }
 
 fn folded(dump: Dump, library: Library, calls: [Call]) -> List<Run> {
+  claim fold.are_consecutive(result, calls.size)
+  claim every run in result { run.end <= calls.size }
+
+  // A fold never hides an address, a method, a guess or a warning that the round before lacks.
+  claim every run in result {
+    every i in run.repeats..run.end {
+      shown = calls[i - run.round_size()]
+      calls[i].frame.address == shown.frame.address
+        and calls[i].frame.found_by == shown.frame.found_by
+        and calls[i].frame.is_guess == shown.frame.is_guess
+        and printed_gaps(dump, library, calls[i].gaps) == printed_gaps(dump, library, shown.gaps)
+    }
+  }
+
   fold.runs(calls.size, (a, b) => are_alike(dump, library, calls[a], calls[b]))
+}
+
+pub proof fn the_blamed_frame_is_never_replaced(dump: Dump, library: Library, shared: Routines) {
+  spec calls = unwind.walk(dump, dump.failed_thread(), library).calls
+  spec blamed = blame.of(dump, library, shared, calls).frame_number()
+  claim every run in folded(dump, library, calls) { not run.repeats <= blamed < run.end }
 }
 
 // Whether two frames are printed alike, but for their numbers. How they were found counts too, or

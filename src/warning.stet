@@ -28,19 +28,97 @@ pub fn Warning.wording(self) -> Text {
   })
 }
 
+pub fn without_repeats(warnings: [Warning]) -> List<Warning> {
+  claim result.is_empty() == warnings.is_empty()
+  claim every each in warnings {
+    any kept in result { kept.wording() == each.wording() }
+  }
+
+  claim every kept in result {
+    any each in warnings { kept.wording() == each.wording() }
+  }
+
+  claim every i in 0..result.size {
+    every j in 0..i { result[i].wording() != result[j].wording() }
+  }
+
+  var wordings = Wordings.new()
+  firsts = wordings.firsts_like(warnings)
+  different = Set.of(firsts).into_list()
+  prove every i in 0..warnings.size { different.has(firsts[i]) }
+  prove every each in different { wordings.has(each) and each.wording() returns _ }
+  prove every i in 0..different.size {
+    every j in 0..i { different[i] != different[j] }
+  }
+
+  proof each_has_its_own_wording(wordings, different)
+  different
+}
+
 // Different places can be printed alike. This keeps one warning for each wording, so that those
 // which it gives out can be compared with `==`.
 pub type Wordings { by_hash: Map<u64, List<Warning>> = Map() }
+  claim every hash, alike in @by_hash {
+    every each in alike { each.wording() returns _ and hash_of(each.wording()) == hash }
+  }
+  claim every _, alike in @by_hash {
+    every a in alike {
+      every b in alike { a == b or a.wording() != b.wording() }
+    }
+  }
+
+pub spec fn Wordings.has(self, warning: Warning) -> Bool {
+  any _, alike in @by_hash { alike.has(warning) }
+}
+
+proof fn each_has_its_own_wording(wordings: Wordings, warnings: [Warning]) {
+  require every each in warnings { wordings.has(each) }
+  claim every i in 0..warnings.size {
+    every j in 0..i {
+      warnings[i] == warnings[j] or warnings[i].wording() != warnings[j].wording()
+    }
+  }
+}
 
 pub fn Wordings.new() -> Wordings { Wordings {} }
 
-// Returns the first warning that it was given with this one's wording.
-pub fn Wordings.first_like(edit self, warning: Warning) -> Warning {
-  wording = warning.wording()
-  edit kept = @by_hash.get_or_insert(hash_of(wording), [])
-  if kept.first_where(other => other.wording() == wording) is some(first) { return first }
+pub fn Wordings.firsts_like(edit self, warnings: [Warning]) -> List<Warning> {
+  claim result.size == warnings.size
+  claim every i in 0..result.size { result[i].wording() == warnings[i].wording() }
+  claim every each in result { @has(each) }
+  claim every each: Warning {
+    if (old self).has(each) { @has(each) }
+  }
 
-  kept.push(warning)
+  var firsts = List<Warning>()
+  for at, warning in warnings {
+    invariant firsts.size == at
+    invariant every i in 0..at {
+      firsts[i].wording() == warnings[i].wording() and @has(firsts[i])
+    }
+
+    invariant every each: Warning {
+      if (old self).has(each) { @has(each) }
+    }
+
+    firsts.push(@first_like(warning))
+  }
+
+  firsts
+}
+
+// Returns the first warning that it was given with this one's wording.
+fn Wordings.first_like(edit self, warning: Warning) -> Warning {
+  claim result.wording() == warning.wording() and @has(result)
+  claim every each: Warning {
+    if (old self).has(each) { @has(each) }
+  }
+
+  wording = warning.wording()
+  edit alike = @by_hash.get_or_insert(hash_of(wording), [])
+  if alike.first_where(other => other.wording() == wording) is some(first) { return first }
+
+  alike.push(warning)
   warning
 }
 
