@@ -37,6 +37,31 @@ says why a frame size led nowhere, or where a link or a scan crossed missing mem
 possible call in a module. A stack ends with `end of the stack` if the walk reached its outermost
 frame, and otherwise with `no caller could be found`.
 
+## Repeated calls
+
+A stack overflow can have thousands of frames. `show --fold` prints those that repeat just once:
+
+    $ tmp/main make examples/parser.txt --out tmp/parser
+    $ tmp/main show tmp/parser/overflow.dump --symbols tmp/parser --fold
+
+That report's stack is:
+
+    #0   0x00020120  registers           value at value.c:20 in parser
+    #1   0x00020210  frame size          list at list.c:30 in parser
+    #2   0x00020110  frame size          value at value.c:20 in parser
+    ... #3 to #8 repeat #1 to #2 (4 rounds in all)
+    #9   0x00020010  frame size          main at main.c:10 in parser
+    end of the stack
+
+A *round* is one to eight consecutive frames. The frames right after it *repeat* it if they have the
+same addresses and the same warning lines, in the same order. They also need the same methods and
+`(guess)` marks, so a fold never hides how a frame was found.
+
+Each thread is folded outward from frame 0. A round that comes three or more times in a row is printed
+once, and one line replaces all its whole repeats. If several lengths qualify, the one whose rounds
+cover the most frames is taken, and the shortest on a tie. Frames keep their numbers, and a blamed
+frame (see "Shared routines") is always printed. `group` doesn't take `--fold`.
+
 ## Groups
 
 Two dumps failed in the same place if their failed threads stopped at:
@@ -103,8 +128,8 @@ heads the dump's group, so it's 0 unless a caller is blamed.
 - A call that was made from outside every module isn't found, and a link or a scan passes it with no
   warning. So its caller can be blamed in its place.
 - Files, names and build identifiers have no size limits. A file that doesn't fit in memory ends the
-  run, and long names take time at every frame. `group` also holds every blamed dump's warnings in
-  memory, and each may repeat a long name.
+  run, and long names take time at every frame. A group's warnings are never cut short, so a small
+  dump can print a lot, but a long name doesn't cost memory again for each warning.
 
 ## The machine
 
@@ -170,8 +195,12 @@ Proved, for every dump and set of symbols:
   that frame. It then has that frame's place, and is a guess if that frame is. Every gap on the way
   there has a warning, none is repeated, and without a gap there's none.
 - Whatever the lists say, grouping puts each dump that it's given in exactly one group, with all the
-  others that have its place, guess mark, guessed caller and warnings, and no more. The largest group
-  comes first.
+  others that have its place, guess mark, guessed caller and warnings, and no more. Blamed dumps'
+  warnings are the same exactly when they're worded alike. The largest group comes first.
+- Folding puts each frame in exactly one printed round or one round's repeats, in order, and never
+  puts the blamed frame among the repeats. A fold has at least three whole rounds of at most eight
+  frames, and each repeat has the address, method, guess mark and warnings of the frame a round
+  before it.
 
 Proved of the calls that were really made (src/unwind_truth.stet and src/groups.stet), whatever
 their locals hold:
@@ -197,7 +226,9 @@ Only tested:
 - The wording and order of a blamed dump's warnings, and that each comes from a gap on the way to the
   blamed frame.
 - That every frame, gap and readable dump reaches the printed text, the rest of that text, and that
-  a report is printed without being held in memory.
+  neither a report nor the text of a group's warnings is held in memory.
+- That every round which qualifies is folded, by the right length, and that the rounds and fold lines
+  reach the printed text.
 - That a huge file of the wrong kind is skipped, and that a long build identifier in a dump doesn't
   slow down each frame.
 - The rest of scenarios, writing and reading back the files, and finding them.

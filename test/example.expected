@@ -94,3 +94,18 @@ Thread 1 (failed)
   calls may be missing: a frame size leads nowhere
   demo/friday.dump: bad read at 0x41414141
     stopped: copy_pixels at pixels.c:9 in viewer
+wrote parser-3c07.sym
+wrote overflow.dump
+parser/overflow.dump: stack overflow, in thread 1
+
+Modules
+  0x00020000  parser, build 3c07: symbols match
+
+Thread 1 (failed)
+  pc=0x00020120 sp=0x00008f88 fp=0x00008f8c r0=0x00000000 r1=0x00000000 r2=0x00000000 r3=0x00000000
+  #0   0x00020120  registers           value at value.c:20 in parser
+  #1   0x00020210  frame size          list at list.c:30 in parser
+  #2   0x00020110  frame size          value at value.c:20 in parser
+  ... #3 to #8 repeat #1 to #2 (4 rounds in all)
+  #9   0x00020010  frame size          main at main.c:10 in parser
+  end of the stack

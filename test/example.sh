@@ -1,5 +1,5 @@
 #!/bin/sh
-# Runs README.md's example through the built program, $PROGRAM, and compares all that it prints.
+# Runs README.md's examples through the built program, $PROGRAM, and compares all that it prints.
 set -eu
 here=$(dirname "$0")
 
@@ -9,6 +9,8 @@ here=$(dirname "$0")
   "$PROGRAM" group demo/*.dump --symbols demo
   "$PROGRAM" group demo/monday.dump demo/friday.dump --symbols demo \
     --shared "$here/../examples/shared.txt"
+  "$PROGRAM" make "$here/../examples/parser.txt" --out parser
+  "$PROGRAM" show parser/overflow.dump --symbols parser --fold
 } > printed
 
 diff "$here/example.expected" printed
