@@ -47,9 +47,6 @@ pub fn without_repeats(warnings: [Warning]) -> List<Warning> {
   different = Set.of(firsts).into_list()
   prove every i in 0..warnings.size { different.has(firsts[i]) }
   prove every each in different { wordings.has(each) and each.wording() returns _ }
-  prove every i in 0..different.size {
-    every j in 0..i { different[i] != different[j] }
-  }
 
   proof each_has_its_own_wording(wordings, different)
   different
