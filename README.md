@@ -177,11 +177,13 @@ Proved, for every dump and set of symbols:
 - Reading a word gives an answer only if the dump holds all four of its bytes. Every caller comes
   from such a word, inside the thread's own stack, and so does the zero that ends a stack.
 - Each frame was found as it says, and by the first method that works: its callee's frame size, then
-  a link that NOTES.md's rules trust, then the nearest plausible word. A walk gives up only if none
-  works, and reaches the end of the stack only if its last frame's size or link leads to the top word.
-- A walk reports a gap wherever a frame size leads nowhere, or a link or a scan crosses missing
-  memory or passes a return address into any module. What a gap says about the dump is true, though
-  the call that it names may be stale.
+  a link, then a scan for the nearest return address. NOTES.md says which links and addresses count.
+  A walk gives up only if no method works, and reaches the end of the stack only if its last frame's
+  size or link leads to the top word.
+- A frame gets a warning (`calls may be missing`) if its size leads nowhere, or if a link or a scan
+  from it crosses missing memory or passes a return address into any module. One warning can stand
+  for several of these, so a link that names a call may also have crossed other calls or missing
+  memory. What a warning says about the dump is true, though the call that it names may be stale.
 - A frame is a guess exactly when it or an earlier one was scanned. Each method's label names that
   method, and says `(guess)` for a guess.
 - Decoding a file, walking a stack and grouping always end, though no time limit is proved. `show`
@@ -189,44 +191,51 @@ Proved, for every dump and set of symbols:
   first four bytes are right.
 - Two addresses have the same place exactly when "Groups" says so. Unless it's blamed on a caller, a
   dump's place is where its failed thread stopped. If that's outside every module, its guessed caller
-  is that walk's second frame, and its warnings are the first frame's gaps.
-- A name matches a set of NAMEs exactly when it equals one, or starts with what comes before a final
-  `*`. Given which frames are shared, a dump is blamed exactly when "Shared routines" says so, and on
-  that frame. It then has that frame's place, and is a guess if that frame is. Every gap on the way
-  there has a warning, none is repeated, and without a gap there's none.
+  is that walk's second frame, and its warnings are the first frame's.
+- A list's NAME matches just that name, or with a final `*`, just the names that start that way.
+- Given which frames are shared, a dump is blamed exactly when "Shared routines" says so, and on that
+  frame. It then has that frame's place, and is a guess if that frame is. It has every warning from
+  the frames on the way there, with none repeated. If they have none, neither does it.
 - Whatever the lists say, grouping puts each dump that it's given in exactly one group, with all the
   others that have its place, guess mark, guessed caller and warnings, and no more. Blamed dumps'
   warnings are the same exactly when they're worded alike. The largest group comes first.
-- Folding puts each frame in exactly one printed round or one round's repeats, in order, and never
-  puts the blamed frame among the repeats. A fold has at least three whole rounds of at most eight
-  frames, and each repeat has the address, method, guess mark and warnings of the frame a round
-  before it.
+- Folding either keeps each frame or counts it in exactly one fold, in order, and always keeps the
+  blamed frame. A fold has at least three whole rounds of at most eight frames. Each frame that it
+  replaces has the address, method and guess mark of the frame a round before it, and warnings that
+  are worded alike.
 
 Proved of the calls that were really made (src/unwind_truth.stet and src/groups.stet), whatever
 their locals hold:
 
 - However many symbols or bytes are missing, a frame that isn't a guess is a real call. If a call is
-  skipped between two such frames, or between one and the end of the stack, a gap is reported there.
+  skipped between two such frames, or between one and the end of the stack, there's a warning there.
 - If the stack is all there, and every frame is in a module and has a known size or a link at an
   address other than zero, the walk gives exactly the calls that were made, with no guesses.
 - A blamed dump with no guess and no warning is under the innermost real call that isn't shared.
 
-All three suppose that the stack was laid out as "The machine" says, that no register, return address
-or link was overwritten, that every call was made from a module, and that the symbols' frames are
-right. The stack may have overflowed, if only the innermost frame's locals are below it. Otherwise a
-frame that isn't a guess can be wrong, or skip a call with no warning.
+All three suppose that:
+
+- the stack was laid out as "The machine" says, and the thread began with fp at zero;
+- no register, return address or link was overwritten;
+- every call was made from a module, and the symbols' frames are right; and
+- if the stack overflowed, only the innermost frame's locals are below it.
+
+If any of that is false, a frame that isn't a guess can be wrong, or skip a call with no warning.
 
 Only tested:
 
 - That scenarios lay out stacks as those proofs suppose.
 - That scans find the real calls when there are no stale addresses. A call that's in none of its
-  module's functions is only named in a gap.
-- Which calls a gap names when a link or a scan passes several, and the order of groups of one size.
+  module's functions is only named in a warning.
+- Which calls the warnings name when a link or a scan passes several.
+- The order of groups of one size.
 - Reading the lists, and that a frame is looked up by its module's and its function's printed names.
-- The wording and order of a blamed dump's warnings, and that each comes from a gap on the way to the
-  blamed frame.
-- That every frame, gap and readable dump reaches the printed text, the rest of that text, and that
-  neither a report nor the text of a group's warnings is held in memory.
+- How warnings are worded. Grouping blamed dumps and folding both compare warnings by their wording,
+  so it isn't proved that they tell different warnings apart.
+- The order of a blamed dump's warnings, and that each comes from a frame on the way to the blamed one.
+- That every frame, guess mark, warning and readable dump reaches the printed text, and the rest of
+  that text.
+- That neither a report nor the text of a group's warnings is held in memory.
 - That every round which qualifies is folded, by the right length, and that the rounds and fold lines
   reach the printed text.
 - That a huge file of the wrong kind is skipped, and that a long build identifier in a dump doesn't
