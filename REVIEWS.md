@@ -73,3 +73,45 @@ scenario, with `;` for a new line and a `fault` at the end, and a list that says
      dump has that build.
 6. **Should a dump that's named twice count twice?** `group a.dump a.dump` says `2 dumps`, so file
    patterns that overlap can change which group comes first.
+
+## 2027-01-06, at 69f17c0
+
+This one looked where the last didn't: at `make`, scenarios, paths and large symbol files. One small
+bug was found, in `make`. No wrong stack or panic turned up. The bug above is still open.
+
+### Tried
+- `--out` folders with a link, a folder or the scenario itself in a file's place, and `make` with
+  its standard output full or closed. No link's target or scenario was overwritten.
+- Symbol folders with a pipe, links of three kinds and 14 odd names, paths with `..` after a link,
+  and 400 folders with only 64 open files allowed.
+- A symbol file of a million lines, and dumps with 200,000 threads, 100,000 holes or 100,000 modules.
+  Each was made, and shown, in half a second or less.
+
+### Bugs
+1. **`make` refuses an `--out` path that has `..` after a missing folder.** With no folder `new`:
+
+       tmp/main make examples/viewer.txt --out new/../new2/a/b
+
+   It should write to new2/a/b, since the folder is to be "created if it's missing", and `mkdir -p`
+   takes such a path. It exits with 1 and says `access is denied`, in a folder that the user may
+   write, after `Limits: denied a read of "new/../new2/a", which package.stet doesn't list`. That
+   sends the user looking for a problem with permissions, but nothing is lost.
+
+### For the owner to decide
+1. **Should a name be able to hold ` #`?** It begins a comment, as README.md says, so functions named
+   `closure #1 in save` and `closure #1 in abort` both become `closure`, with no message. If they're
+   on one source line, their dumps share a group. `fault item #3 is bad` becomes `item`.
+2. **Should symbols that no dump needs take memory?** A dump of 181 bytes takes 178 MB to show with
+   its own symbol file of 61 MB, and 2.3 GB with 19 other builds beside it. At that rate, 200 builds
+   would need 23 GB, which wasn't run. The caveats only speak of one file that doesn't fit.
+3. **Should `MODULE+N` have to be inside the module?** With `app` of size 0x400 and `lib` loaded right
+   after it, `stop app+0x410` is accepted, and the dump fails in `lib+0x10`.
+4. **Should a list whose lines end in a lone CR be refused?** `module codec\rfunction copy_*\r` is
+   accepted, but monday.dump stays under `copy_pixels`, with no message.
+5. **May `make` stop partway?** If `--out` has a folder, or a link to a file beside it, called
+   tuesday.dump, it writes three of examples/viewer.txt's seven files and exits with 1. So a second
+   run can leave old dumps beside new symbols.
+6. **Should the caveats give `make`'s limits?** They say that names and build identifiers have none.
+   - `module app` with symbols and a build identifier of 124 bytes has too long a file name, and
+     `make` says `the path or the operation is invalid`. It writes nothing.
+   - `stop 0 frame 0x40000000`, with all of that frame omitted, takes 2 GB to make 101 bytes.
