@@ -115,3 +115,58 @@ bug was found, in `make`. No wrong stack or panic turned up. The bug above is st
    - `module app` with symbols and a build identifier of 124 bytes has too long a file name, and
      `make` says `the path or the operation is invalid`. It writes nothing.
    - `stop 0 frame 0x40000000`, with all of that frame omitted, takes 2 GB to make 101 bytes.
+
+## 2027-01-07, at 932c3af
+
+This one looked at the ends of the address space, mistaken scenarios, older files, very large dumps,
+and how the command is run. No new bug was found. The two bugs above are still open.
+
+### Tried
+- 6,000 random chains of calls, each laid out in four ways, with stacks and modules near 0, 2^31 and
+  2^32, holes that split words, partial symbols, and symbols for builds that differ by a zero byte.
+  Every frame was a real call, and a walk that missed any had a warning. Neither the layout nor the
+  order of the dumps changed a stack, a blame or a group's members.
+- 30,000 scenarios with extreme numbers, odd characters, and lost or repeated lines. Each was either
+  refused with a line number and nothing written, or made into files that `show` and `group` read.
+- Builds from d88d1c3 and 1d37a3f, which make examples/viewer.txt's files byte for byte as today's does.
+- A dump of 2 GB (8 s), 500 dumps of 20 MB in one `group` (42 MB of memory), and 20,000 dumps reached
+  through links, or each with its own `--symbols` folder (1.3 s at most).
+- A stack of 262,000 shared frames, against a list with 300 lengths of prefix (1.7 s). With 2,000
+  lengths and a name of 2 kB it takes 68 s, but no real list is likely to have so many.
+- Signals, a dump that trickles through a pipe for a minute, a slow reader of a non-blocking pipe,
+  standard error full, closed or merged, a deleted working folder, and paths with `/./` in them.
+
+### For the owner to decide
+1. **Should a wild jump into a module raise any doubt?** Here a bad pointer in `work` lands in the
+   middle of `copy`, which so never made its frame. With a list that says `function copy`, `main` is
+   blamed with no guess and no warning, and `work` is never mentioned. README.md's suppositions
+   leave this out, but a reader could tell here, as pc isn't a multiple of 4.
+
+       module app 01 size 0x400
+         function 0x000..0x100 main
+         function 0x100..0x200 work
+         function 0x200..0x300 copy
+         frame 0x000..0x100 8 linked
+         frame 0x100..0x200 4
+         frame 0x200..0x300 8
+       dump d
+         load app 01 at 0x1000
+         thread 1 stack 0x8000..0x9000
+           call app+0x10
+           call app+0x110
+           stop app+0x211 frame 0
+           fault bad jump
+
+2. **Should a `--symbols` folder with no .sym files pass in silence?** If the symbols are one folder
+   further down, `group` says nothing and exits with 0. No `function` line of a list then matches, so
+   with examples/shared.txt, monday, tuesday and friday are each grouped under their own offset in
+   `copy_pixels`, and no caller is blamed.
+3. **Should `make` say when it leaves an older run's symbols in `--out`?** Take away a module's
+   `function` and `frame` lines and make it again, and `show` still says `symbols match`, and walks by
+   the old sizes. Rename the module instead, and every `show` or `group` with that folder stops,
+   because two files disagree, until the old one is deleted by hand.
+4. **Should the caveats say how much memory a dump needs?** They only speak of a file that doesn't
+   fit. A dump of 2 GB takes 4 GB, and one of 8 MB that's all frames takes 123 MB, even with `--fold`.
+5. **Should a group's count have commas?** A heading says `20,000 dumps:`, while a fold line says
+   `2097151 rounds`. README.md doesn't mention it, and a script that looks for `^[0-9]+ dumps` misses
+   just the largest groups.
