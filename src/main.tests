@@ -817,3 +817,129 @@ test "group doesn't take --fold" with scenarios {
     expect ran.exit_code == 2 and ran.stdout == "" and ran.stderr.contains("--fold")
   })
 }
+
+// The tests below are about callers that a frame size or a link could hide.
+
+const app_and_lib = """
+  module app a1 size 0x1000
+    function 0x0..0x100 main
+    line 0x0..0x100 main.c:10
+    frame 0x0..0x100 8 linked
+    function 0x100..0x200 save
+    line 0x100..0x200 save.c:20
+    frame 0x100..0x200 8 linked
+    function 0x200..0x300 load
+    line 0x200..0x300 load.c:30
+    frame 0x200..0x300 8 linked
+    function 0x300..0x400 work
+    line 0x300..0x400 work.c:40
+    frame 0x300..0x400 4
+    function 0x400..0x500 copy
+    line 0x400..0x500 copy.c:50
+    frame 0x400..0x500 8
+  module lib b1 size 0x100
+
+  """
+
+// Each line has a dump's name, and its thread's statements after main's call.
+const app_and_lib_dumps = """
+  wild: call app+0x310; stop app+0x411 frame 0; fault bad jump
+  wildlib: call app+0x110; stop lib+0x12 frame 0; fault bad jump
+  plain: call app+0x310; stop app+0x410; fault bad write
+  save: call app+0x110; call lib+0x20 frame 0; stop lib+0x10 frame 0; fault abort
+  load: call app+0x210; call lib+0x20 frame 0; stop lib+0x10 frame 0; fault abort
+  hole: call app+0x110; call lib+0x20 frame 0; stop lib+0x10 frame 0; fault abort; omit $sp+4..$sp+8
+  many: call app+0x110; call app+0x810 frame 0; call lib+0x20 frame 0; call lib+0x20 frame 0; stop lib+0x10 frame 0; fault abort
+  """
+
+// Starts with those dumps and their symbols in o/, and with a list.
+fn with_hidden_callers(scene: fn()) {
+  var text: Text = app_and_lib, stdout = "wrote app-a1.sym\n"
+  for row in app_and_lib_dumps.lines() {
+    (name, some(lines)) = row.cut(':') else panic("a row has a colon")
+    text.add("dump {name}\nload app a1 at 0x20000\nload lib b1 at 0x30000\n")
+    text.add("thread 1 stack 0x8000..0x9000\ncall app+0x10\n{lines.replace(";", "\n")}\n")
+    stdout.add("wrote {name}.dump\n")
+  }
+
+  with_tool(() => {
+    write_file("s.txt", text)
+    write_file("shared.txt", "module lib\nfunction copy\n")
+    expect run_command("make s.txt --out o") == CommandResult { stdout }
+    scene()
+  })
+}
+
+test "show scans for the caller of a wild jump into a module" with scenarios {
+  stdout = """
+    o/wild.dump: bad jump, in thread 1
+
+    Modules
+      0x00020000  app, build a1: symbols match
+      0x00030000  lib, build b1: no symbols
+
+    Thread 1 (failed)
+      pc=0x00020411 sp=0x00008fe8 fp=0x00008ff8 r0=0x00000000 r1=0x00000000 r2=0x00000000 r3=0x00000000
+      #0   0x00020411  registers           copy at copy.c:50 in app
+      #1   0x00020310  scan (guess)        work at work.c:40 in app
+      #2   0x00020010  frame size (guess)  main at main.c:10 in app
+      end of the stack
+      blamed: #1
+
+    o/wildlib.dump: bad jump, in thread 1
+
+    Modules
+      0x00020000  app, build a1: symbols match
+      0x00030000  lib, build b1: no symbols
+
+    Thread 1 (failed)
+      pc=0x00030012 sp=0x00008fe4 fp=0x00008fec r0=0x00000000 r1=0x00000000 r2=0x00000000 r3=0x00000000
+      #0   0x00030012  registers           lib+0x12
+      #1   0x00020110  scan (guess)        save at save.c:20 in app
+      #2   0x00020010  frame size (guess)  main at main.c:10 in app
+      end of the stack
+      blamed: #1
+
+    """
+
+  with_hidden_callers(() => {
+    expect run_command("show o/wild.dump o/wildlib.dump --symbols o --shared shared.txt")
+      == CommandResult { stdout }
+  })
+}
+
+test "a wild jump into a shared routine is blamed on its caller, as a guess" with scenarios {
+  stdout = """
+    1 dump (guess): work at work.c:40 in app
+      o/wild.dump: bad jump
+        stopped: copy at copy.c:50 in app
+
+    1 dump: work at work.c:40 in app
+      o/plain.dump: bad write
+        stopped: copy at copy.c:50 in app
+
+    1 dump (guess): save at save.c:20 in app
+      o/wildlib.dump: bad jump
+        stopped: lib+0x12, build b1
+
+    """
+
+  with_hidden_callers(() => {
+    expect run_command(
+      "group o/wild.dump o/plain.dump o/wildlib.dump --symbols o --shared shared.txt"
+    ) == CommandResult { stdout }
+  })
+}
+
+test "a wild jump has the place that it landed in" with scenarios {
+  stdout = """
+    2 dumps: copy at copy.c:50 in app
+      o/wild.dump: bad jump
+      o/plain.dump: bad write
+
+    """
+
+  with_hidden_callers(() => {
+    expect run_command("group o/wild.dump o/plain.dump --symbols o") == CommandResult { stdout }
+  })
+}
