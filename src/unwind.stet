@@ -67,6 +67,11 @@ pub fn walk(dump: Dump, thread: Thread, library: Library) -> Trace {
     result.calls[i].frame.is_guess == any j in 0..i + 1 { result.calls[j].frame.found_by is :scan }
   }
 
+  // No instruction starts at such a pc, so nothing is known of the frame that the thread was in.
+  claim if thread.registers.pc % 4 != 0 {
+    every i in 1..result.calls.size { result.calls[i].frame.is_guess }
+  }
+
   claim if result.is_complete { dump.memory.word(thread.stack.end - 4) == 0 }
 
   walker = Walker.new(dump, thread, library)

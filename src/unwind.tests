@@ -288,6 +288,32 @@ test "with no links and no stale addresses, scanning finds every plausible call"
   expect walk_real(calls, []).calls.map(call => Int(call.frame.address)) == expected
 }
 
+type CodeOffset = Int where 0 <= it < 0x100
+type Misalignment = Int where 1 <= it <= 3
+
+test "a wild jump has the same callers wherever it lands, and they're all guesses" (
+  calls: RealCalls,
+  holes: List<Distance>,
+  offset: CodeOffset,
+  misalignment: Misalignment,
+) {
+  made = make_real(calls, holes.first_items(each(0, 2)))
+  landed = walk_from(made, each(0x10000, 0x10800, 0x20000) + offset / 4 * 4 + misalignment)
+  outside = walk_from(made, 0)
+  expect landed.calls[1..].all(call => call.frame.is_guess)
+  expect landed.calls[1..] == outside.calls[1..] and landed.is_complete == outside.is_complete
+  expect landed.calls[0].gaps == outside.calls[0].gaps
+}
+
+fn walk_from(made: samples.Sample, pc: Word) -> Trace {
+  thread = made.dump.failed_thread()
+  walk(
+    made.dump,
+    Thread { ..thread, registers: Registers { ..thread.registers, pc } },
+    made.library,
+  )
+}
+
 data RealStack { dump: Dump, library: Library, frames: List<RealFrame> }
 
 // The proofs in unwind_truth.stet would be empty if no stack met their premises.
