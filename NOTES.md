@@ -13,7 +13,8 @@
 2. Every frame tells me truthfully how it was found. A scanned frame is marked as a guess, and so
    is every frame that was reached through it.
 3. Memory that the dump doesn't hold is never read as zeros, or as anything else.
-4. If the symbols and the stack are all there, I get exactly the calls that were made.
+4. If the symbols and the stack are all there, I get exactly the calls that were made, on README.md's
+   suppositions about real calls and if pc is a multiple of 4.
 5. No dump or symbol file, however damaged, crashes the reader or keeps it walking forever.
 6. Two dumps share a group exactly when they failed in the same place, with the same doubts. A dump
    that's blamed on a caller of the shared routines counts as having failed there.
@@ -24,6 +25,7 @@
 10. The blamed frame is always printed.
 11. A small dump can't end a whole run. A group's warnings are never cut short, and a long name
     doesn't cost memory again for each of them.
+12. If pc isn't a multiple of 4, every caller in that thread is marked as a guess.
 
 ## Other rules
 - Calls made from outside every module needn't be found, as such a return address looks like any
@@ -45,8 +47,7 @@
 - A return address has to be a multiple of 4, and come right after an instruction in a module. For
   a scan, that instruction also has to be in a function if the module has symbols.
 - A link is trusted only if it's aligned, is in the stack at or above sp, isn't at address zero, and
-  holds zero or a higher address in the stack. It's never used for code outside every module, which
-  is scanned from.
+  holds zero or a higher address in the stack.
 - A link that leads past possible return addresses names the first that a scan would take, and the
   first before that which is in no function. A scan names the first that it passes.
 - If sp is outside the thread's stack, links and scans may use the whole stack.

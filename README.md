@@ -32,6 +32,9 @@ is found by the first of these that works:
 | `frame link` | fp points to a saved link, with a return address above it. |
 | `scan (guess)` | It's the next word on the stack that could be a return address. It may be stale. |
 
+If pc is outside every module, or isn't a multiple of 4, the thread has probably made a wild jump and
+has no frame there. Its caller is then only looked for by a scan.
+
 Every frame below a scanned one is marked `(guess)` too. A line that begins `calls may be missing`
 says why a frame size led nowhere, or where a link or a scan crossed missing memory or passed a
 possible call in a module. A stack ends with `end of the stack` if the walk reached its outermost
@@ -127,16 +130,19 @@ heads the dump's group, so it's 0 unless a caller is blamed.
 
 - A call that was made from outside every module isn't found, and a link or a scan passes it with no
   warning. So its caller can be blamed in its place.
+- A wild jump to a multiple of 4 in a module can't be told from an ordinary stop. The frame size or
+  link that's then used can skip the real caller, and another can be blamed with no guess or warning.
 - Files, names and build identifiers have no size limits. A file that doesn't fit in memory ends the
   run, and long names take time at every frame. A group's warnings are never cut short, so a small
   dump can print a lot, but a long name doesn't cost memory again for each warning.
 
 ## The machine
 
-It's little-endian, and addresses, registers and instructions all have 32 bits. The registers are
-pc, sp, fp and r0 to r3. The stack grows down, and its top word is a zero. A call pushes the address
-of the next instruction, and the function's *frame* goes below that. A *linked* frame saves the
-caller's fp in its top word and points fp at it. Any other frame leaves fp alone.
+It's little-endian, and addresses, registers and instructions all have 32 bits. An instruction starts
+at a multiple of 4. The registers are pc, sp, fp and r0 to r3. The stack grows down, and its top word
+is a zero. A call pushes the address of the next instruction, and the function's *frame* goes below
+that. A *linked* frame saves the caller's fp in its top word and points fp at it. Any other frame
+leaves fp alone.
 
 A .dump or .sym file is `CDMP` or `CSYM`, a record in Stet's binary format (src/dump.stet and
 src/symbols.stet), and a little-endian CRC-32 of all that.
@@ -186,6 +192,8 @@ Proved, for every dump and set of symbols:
   memory. What a warning says about the dump is true, though the call that it names may be stale.
 - A frame is a guess exactly when it or an earlier one was scanned. Each method's label names that
   method, and says `(guess)` for a guess.
+- If pc isn't a multiple of 4, frame 0's caller is only looked for by a scan, and every caller in that
+  thread is a guess.
 - Decoding a file, walking a stack and grouping always end, though no time limit is proved. `show`
   and `group` never panic, though they can run out of memory, since they hold a whole file once its
   first four bytes are right.
@@ -209,15 +217,17 @@ their locals hold:
 
 - However many symbols or bytes are missing, a frame that isn't a guess is a real call. If a call is
   skipped between two such frames, or between one and the end of the stack, there's a warning there.
-- If the stack is all there, and every frame is in a module and has a known size or a link at an
-  address other than zero, the walk gives exactly the calls that were made, with no guesses.
+- If pc is a multiple of 4, the stack is all there, and every frame is in a module and has a known
+  size or a link at an address other than zero, the walk gives exactly the calls that were made, with
+  no guesses.
 - A blamed dump with no guess and no warning is under the innermost real call that isn't shared.
 
 All three suppose that:
 
 - the stack was laid out as "The machine" says, and the thread began with fp at zero;
 - no register, return address or link was overwritten;
-- every call was made from a module, and the symbols' frames are right; and
+- every call was made from a module, and the symbols' frames are right, which they needn't be after a
+  wild jump; and
 - if the stack overflowed, only the innermost frame's locals are below it.
 
 If any of that is false, a frame that isn't a guess can be wrong, or skip a call with no warning.

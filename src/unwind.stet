@@ -109,9 +109,9 @@ fn innermost(registers: Registers) -> Frame {
 fn Walker.step(self, frame: Frame) -> Step {
   claim @is_right_step(Call { frame, gaps: result.gaps }, result.outcome)
 
-  // Code outside every module is usually a wild jump, which has saved no link. fp is then still its
-  // caller's, and following it would skip the call that matters most.
-  location = @locate(frame.address) else return @scan(frame, @floor(frame), frame.fp, [])
+  // An address with no instruction is usually a wild jump, which has made no frame and saved no
+  // link. A frame size, or an fp that's still its caller's, would skip the call that matters most.
+  location = @instruction_at(frame.address) else return @scan(frame, @floor(frame), frame.fp, [])
   shape = location.frame_shape() else return @fall_back(frame, @floor(frame), frame.fp, [])
 
   slot = frame.sp + shape.size
@@ -130,7 +130,7 @@ fn Walker.step(self, frame: Frame) -> Step {
 
 // Here and below, the caller's return address is at or above `floor`, and `gaps` are those so far.
 fn Walker.fall_back(self, frame: Frame, floor: Boundary, fp: Word?, gaps: [Gap]) -> Step {
-  proved require @falls_back_with(frame, floor, fp, gaps) and @is_in_module(frame.address)
+  proved require @falls_back_with(frame, floor, fp, gaps) and @is_instruction(frame.address)
   claim @is_right_step(Call { frame, gaps: result.gaps }, result.outcome)
 
   @follow_link(frame, floor, fp, gaps) else @scan(frame, floor, fp, gaps)
@@ -138,7 +138,7 @@ fn Walker.fall_back(self, frame: Frame, floor: Boundary, fp: Word?, gaps: [Gap])
 
 // Returns none unless `fp` points to a link to an older frame, with a return address above it.
 fn Walker.follow_link(self, frame: Frame, floor: Boundary, fp: Word?, gaps: [Gap]) -> Step? {
-  proved require @falls_back_with(frame, floor, fp, gaps) and @is_in_module(frame.address)
+  proved require @falls_back_with(frame, floor, fp, gaps) and @is_instruction(frame.address)
   claim match result {
     some(step) => @is_right_step(Call { frame, gaps: step.gaps }, step.outcome)
     none => @good_link(frame) is none
@@ -235,7 +235,7 @@ fn Walker.search(self, start: Boundary, end: Boundary) -> Search {
 
     if @dump.memory.word(slot) is some(value) {
       call = value - word_size
-      if machine.is_aligned(call) and @locate(call) is some(location) {
+      if @instruction_at(call) is some(location) {
         if not location.has_symbols() or location.function() is not none {
           return Search { candidate: (slot, call), first_missing, first_unlikely }
         }
@@ -289,11 +289,10 @@ fn Walker.read_slot(self, slot: Int) -> Slot {
   if value == 0 and slot == top { return :outermost }
 
   call = value - word_size
-  if machine.is_aligned(call) and @locate(call) is not none {
-    :call_at(call)
-  } else {
-    :unusable(:not_code(slot, value))
-  }
+  if @instruction_at(call) is none { :unusable(:not_code(slot, value)) } else { :call_at(call) }
 }
 
-fn Walker.locate(self, address: Int) -> Location? { @library.locate(@dump.modules, address) }
+// Returns none unless one of a module's instructions can start at this address.
+fn Walker.instruction_at(self, address: Int) -> Location? {
+  if machine.is_aligned(address) { @library.locate(@dump.modules, address) } else { none }
+}

@@ -109,6 +109,8 @@ spec fn Walker.has_call_between(self, start: Int, end: Int, call: Int) -> Bool {
 }
 
 spec fn Walker.shape_of(self, frame: Frame) -> FrameShape? {
+  if not @is_instruction(frame.address) { return none }
+
   @library.locate(@dump.modules, frame.address)?.frame_shape()
 }
 
@@ -143,7 +145,7 @@ spec fn Walker.falls_back_with(self, frame: Frame, floor: Int, fp: Word?, gaps: 
 // The address of the link that's to be followed from this frame, if there's one to trust.
 spec fn Walker.good_link(self, frame: Frame) -> Int? {
   link = try @fallback_fp(frame)
-  is_good = @is_in_module(frame.address)
+  is_good = @is_instruction(frame.address)
     and link != 0
     and link % 4 == 0
     and link >= @fallback_floor(frame)
@@ -177,6 +179,11 @@ spec fn Walker.has_plausible_call(self, slot: Int) -> Bool {
 
 spec fn Walker.has_nothing_plausible(self, start: Int, end: Int) -> Bool {
   every slot in start..end { slot % 4 != 0 or not @has_plausible_call(slot) }
+}
+
+// Only a thread that stopped at one of these is taken to have a frame size or a link.
+spec fn Walker.is_instruction(self, address: Int) -> Bool {
+  address % 4 == 0 and @is_in_module(address)
 }
 
 spec fn Walker.is_in_module(self, address: Int) -> Bool {

@@ -27,8 +27,8 @@ pub proof fn no_call_is_invented_or_hidden(
   }
 }
 
-// If the stack is all there, and each frame has a known size or a link, the walk gives exactly the
-// calls that were made, with no guesses, and reaches the end of the stack.
+// If pc is a multiple of 4, the stack is all there, and each frame has a known size or a link, the
+// walk gives exactly the calls that were made, with no guesses, and reaches the end of the stack.
 pub proof fn a_whole_stack_is_walked_exactly(
   dump: Dump,
   thread: Thread,
@@ -85,7 +85,8 @@ spec fn Trace.is_sure_up_to(self, last: Int) -> Bool {
 }
 
 spec fn Walker.can_unwind(self, frame: RealFrame) -> Bool {
-  @library.locate(@dump.modules, frame.address) is some(location)
+  frame.address % 4 == 0
+    and @library.locate(@dump.modules, frame.address) is some(location)
     and (location.frame_shape() is not none or (frame.shape.is_linked and frame.fp != 0))
     and @word_at(frame.return_slot()) is not none
     and (not frame.shape.is_linked or @word_at(frame.fp) is not none)
