@@ -406,6 +406,7 @@ test "a guess or a warning keeps a blamed dump apart" with scenarios {
 
     1 dump: main at main.c:10 in app
       calls may be missing: the link passes what may be libc+0x210, build c2 (guess)
+      calls may be missing: the link passes what may be save at save.c:20 in app (guess)
       o/q.dump: bad read
         stopped: libc+0x110, build c2
 
@@ -941,5 +942,86 @@ test "a wild jump has the place that it landed in" with scenarios {
 
   with_hidden_callers(() => {
     expect run_command("group o/wild.dump o/plain.dump --symbols o") == CommandResult { stdout }
+  })
+}
+
+test "show names every call that a link passes, after any missing memory" with scenarios {
+  stdout = """
+    o/save.dump: abort, in thread 1
+
+    Modules
+      0x00020000  app, build a1: symbols match
+      0x00030000  lib, build b1: no symbols
+
+    Thread 1 (failed)
+      pc=0x00030010 sp=0x00008fe0 fp=0x00008fec r0=0x00000000 r1=0x00000000 r2=0x00000000 r3=0x00000000
+      #0   0x00030010  registers           lib+0x10
+           calls may be missing: the link passes what may be lib+0x20 (guess)
+           calls may be missing: the link passes what may be save at save.c:20 in app (guess)
+      #1   0x00020010  frame link          main at main.c:10 in app
+      end of the stack
+
+    o/hole.dump: abort, in thread 1
+
+    Modules
+      0x00020000  app, build a1: symbols match
+      0x00030000  lib, build b1: no symbols
+
+    Thread 1 (failed)
+      pc=0x00030010 sp=0x00008fe0 fp=0x00008fec r0=0x00000000 r1=0x00000000 r2=0x00000000 r3=0x00000000
+      #0   0x00030010  registers           lib+0x10
+           calls may be missing: the dump lacks the stack word at 0x00008fe4
+           calls may be missing: the link passes what may be lib+0x20 (guess)
+      #1   0x00020010  frame link          main at main.c:10 in app
+      end of the stack
+
+    o/many.dump: abort, in thread 1
+
+    Modules
+      0x00020000  app, build a1: symbols match
+      0x00030000  lib, build b1: no symbols
+
+    Thread 1 (failed)
+      pc=0x00030010 sp=0x00008fd8 fp=0x00008fec r0=0x00000000 r1=0x00000000 r2=0x00000000 r3=0x00000000
+      #0   0x00030010  registers           lib+0x10
+           calls may be missing: the link passes what may be lib+0x20 (guess)
+           calls may be missing: the link passes what may be app+0x810 (guess)
+           calls may be missing: the link passes what may be save at save.c:20 in app (guess)
+      #1   0x00020010  frame link          main at main.c:10 in app
+      end of the stack
+
+    """
+
+  with_hidden_callers(() => {
+    expect run_command("show o/save.dump o/hole.dump o/many.dump --symbols o")
+      == CommandResult { stdout }
+  })
+}
+
+test "dumps whose links pass different calls, or missing memory, are kept apart" with scenarios {
+  stdout = """
+    1 dump: main at main.c:10 in app
+      calls may be missing: the link passes what may be lib+0x20, build b1 (guess)
+      calls may be missing: the link passes what may be save at save.c:20 in app (guess)
+      o/save.dump: abort
+        stopped: lib+0x10, build b1
+
+    1 dump: main at main.c:10 in app
+      calls may be missing: the link passes what may be lib+0x20, build b1 (guess)
+      calls may be missing: the link passes what may be load at load.c:30 in app (guess)
+      o/load.dump: abort
+        stopped: lib+0x10, build b1
+
+    1 dump: main at main.c:10 in app
+      calls may be missing: the dump lacks part of the stack
+      calls may be missing: the link passes what may be lib+0x20, build b1 (guess)
+      o/hole.dump: abort
+        stopped: lib+0x10, build b1
+
+    """
+
+  with_hidden_callers(() => {
+    expect run_command("group o/save.dump o/load.dump o/hole.dump --symbols o --shared shared.txt")
+      == CommandResult { stdout }
   })
 }
