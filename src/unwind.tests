@@ -192,6 +192,45 @@ test "a frame whose locals overflowed the stack still leads to its caller" {
     == expected
 }
 
+table Local       | value: Int | is_call: Bool | is_held: Bool {
+  in_a_function   | 0x10214    | true          | true
+  on_its_line     | 0x10218    | true          | true
+  in_no_function  | 0x10714    | true          | true
+  also_in_none    | 0x10724    | true          | true
+  without_symbols | 0x20024    | true          | true
+  unaligned       | 0x10216    | false         | true
+  outside         | 0x50004    | false         | true
+  missing         | 0x10514    | false         | false
+}
+
+type Locals = List<Local> where it.size <= 10
+
+test "a link warns of its first missing word, and then of each possible call once, in order" (
+  locals: Locals,
+) {
+  // These are the frame that stops, and the warning about its size. `load` has none of its own yet.
+  (stop, size, about_size) = each(
+    ("codec+0x10", 0, ""),
+    ("app+0x204", 4, "(a5a5a5a5 at {(0x8fec - 4 * locals.size).hex(1)}), "),
+  )
+
+  var lines = "call app+0x110; stop {stop} frame {size + 4 * locals.size};"
+  var holes = List<Text>(), calls = List<Text>()
+  for index, local in locals {
+    slot = 0x8ff0 - 4 * (locals.size - index)
+    lines.add("write {slot} {local.value};")
+    if local.is_call { calls.push_unique("(past {(local.value - 4).hex(1)}), ") }
+    if not local.is_held {
+      lines.add("omit {slot + 1}..{slot + 2};")
+      holes.push("(missing {slot.hex(1)}), ")
+    }
+  }
+
+  // The link is main's, so it passes main's own call too.
+  warnings = about_size + holes.first_items(1).join("") + calls.join("") + "(past 10110), "
+  expect walked(lines).cut_text("registers, ").1 == "{warnings}end"
+}
+
 // The tests below compare a walk with the calls that were really made.
 
 type Code = sized | sized_at_run_time | in_no_function | without_symbols
@@ -270,6 +309,23 @@ test "a frame that isn't a guess is a real call, and none is skipped in silence"
   }
 
   expect not trace.is_complete or next == real.size or may_skip
+}
+
+test "a real call that a link skips is named, unless the dump is said to lack memory" (
+  calls: RealCalls,
+  holes: List<Distance>,
+) {
+  real = real_addresses(calls)
+  trace = walk_real(calls, holes.first_items(each(0, 1)))
+  for index, call in trace.calls {
+    caller = trace.calls.get(index + 1)?.frame
+    if caller?.is_guess == true or (caller is none and not trace.is_complete) { return }
+
+    end = if caller is some(found) { try real.find(found.address) } else { real.size }
+    for skipped in real[1 + (try real.find(call.frame.address))..end] {
+      expect call.gaps.any(gap => gap is :missing_memory(_) or gap == :passed_over(skipped))
+    }
+  }
 }
 
 test "with no links and no stale addresses, scanning finds every plausible call" (

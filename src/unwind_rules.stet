@@ -62,7 +62,7 @@ spec fn Walker.are_right_gaps(self, frame: Frame, outcome: Outcome, gaps: [Gap])
 
   end = @crossing_end(frame, outcome)
   (every gap in gaps { @is_true_gap(frame, end, gap) })
-    and every slot in @fallback_floor(frame)..end { slot % 4 != 0 or @may_cross(slot, gaps) }
+    and every slot in @fallback_floor(frame)..end { slot % 4 != 0 or @may_cross(frame, slot, gaps) }
 }
 
 // A link or a scan crosses the words from the fallback's floor up to this address.
@@ -71,15 +71,19 @@ spec fn Walker.crossing_end(self, frame: Frame, outcome: Outcome) -> Int {
   if outcome is :caller(caller) { caller.sp - 4 } else { @stack.end }
 }
 
-// A hole is reported by its own address or an earlier one, and no possible call is passed in
-// silence. Once a link is known to pass one, that's warning enough for its holes too.
-spec fn Walker.may_cross(self, slot: Int, gaps: [Gap]) -> Bool {
-  if any gap in gaps { gap is :passed_over(_) } { return true }
-  if @word_at(slot) is none {
-    return any gap in gaps { gap is :missing_memory(at) and at <= slot }
+// The first missing word that's crossed is reported, and no possible call is passed in silence. A
+// link names each one, while a scan, whose frame is marked as a guess, needs to name only one.
+spec fn Walker.may_cross(self, frame: Frame, slot: Int, gaps: [Gap]) -> Bool {
+  value = @word_at(slot) else return any gap in gaps {
+    gap is :missing_memory(at) and @fallback_floor(frame) <= at <= slot
   }
 
-  not @has_call(slot) or any gap in gaps { gap is :scanned_past(_) }
+  if not @has_call(slot) { return true }
+  if @good_link(frame) is none {
+    return any gap in gaps { gap is :scanned_past(_) }
+  }
+
+  any gap in gaps { gap is :passed_over(call) and call + 4 == value }
 }
 
 spec fn Walker.is_true_gap(self, frame: Frame, end: Int, gap: Gap) -> Bool {
