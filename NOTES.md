@@ -26,6 +26,8 @@
 11. A small dump can't end a whole run. A group's warnings are never cut short, and a long name
     doesn't cost memory again for each of them.
 12. If pc isn't a multiple of 4, every caller in that thread is marked as a guess.
+13. A link never passes a possible call in a module without naming it, or missing memory without
+    saying so.
 
 ## Other rules
 - Calls made from outside every module needn't be found, as such a return address looks like any
@@ -33,8 +35,8 @@
   one says that it isn't a return address.
 - There's no limit on the size of a file, a name or a build identifier. That leaves an exception to
   rules 5 and 7: a file that starts as the right kind, and doesn't fit in memory, ends the run. And
-  every frame takes time for the length of its names, and at worst for that of the symbol files'
-  longest build identifier.
+  every frame, and every call that a link passes, takes time for the length of its names, and at worst
+  for that of the symbol files' longest build identifier.
 - Lists of shared routines are read before any other file. A list has to be UTF-8, and only its
   first bad line is reported.
 - A list's names, a blamed dump's warnings, and the warning lines of frames that may be folded, are
@@ -48,8 +50,9 @@
   a scan, that instruction also has to be in a function if the module has symbols.
 - A link is trusted only if it's aligned, is in the stack at or above sp, isn't at address zero, and
   holds zero or a higher address in the stack.
-- A link that leads past possible return addresses names the first that a scan would take, and the
-  first before that which is in no function. A scan names the first that it passes.
+- A scan names only the first possible call that it passes.
+- If a frame size leads to a missing word, and that's also the first that the link or the scan then
+  crosses, it's named once.
 - If sp is outside the thread's stack, links and scans may use the whole stack.
 - A scan crosses missing memory and says so. It stops only at the top of the thread's stack.
 - `show` prints the failed thread first. `group` prints the largest group first, and otherwise keeps

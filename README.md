@@ -40,6 +40,10 @@ says why a frame size led nowhere, or where a link or a scan crossed missing mem
 possible call in a module. A stack ends with `end of the stack` if the walk reached its outermost
 frame, and otherwise with `no caller could be found`.
 
+A warning about the frame size comes first. If a link crosses missing memory, it then names the first
+missing word. After that it names every possible call in a module that it passes, in a function or
+not, from the innermost outward, and each address once.
+
 ## Repeated calls
 
 A stack overflow can have thousands of frames. `show --fold` prints those that repeat just once:
@@ -187,9 +191,9 @@ Proved, for every dump and set of symbols:
   A walk gives up only if no method works, and reaches the end of the stack only if its last frame's
   size or link leads to the top word.
 - A frame gets a warning (`calls may be missing`) if its size leads nowhere, or if a link or a scan
-  from it crosses missing memory or passes a return address into any module. One warning can stand
-  for several of these, so a link that names a call may also have crossed other calls or missing
-  memory. What a warning says about the dump is true, though the call that it names may be stale.
+  from it crosses missing memory or passes a return address into any module. Both name the first
+  missing word that they cross. A link names every such call that it passes, and a scan at least one.
+  What a warning says about the dump is true, though the call that it names may be stale.
 - A frame is a guess exactly when it or an earlier one was scanned. Each method's label names that
   method, and says `(guess)` for a guess.
 - If pc isn't a multiple of 4, frame 0's caller is only looked for by a scan, and every caller in that
@@ -237,7 +241,7 @@ Only tested:
 - That scenarios lay out stacks as those proofs suppose.
 - That scans find the real calls when there are no stale addresses. A call that's in none of its
   module's functions is only named in a warning.
-- Which calls the warnings name when a link or a scan passes several.
+- That a link's warnings come in order and once each, and which call a scan names if it passes several.
 - The order of groups of one size.
 - Reading the lists, and that a frame is looked up by its module's and its function's printed names.
 - How warnings are worded. Grouping blamed dumps and folding both compare warnings by their wording,

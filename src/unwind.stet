@@ -40,6 +40,9 @@ type Slot = call_at(Word) | outermost | unusable(Gap)
 // only because no function covers it.
 data Search { candidate: (Word, Word)?, first_missing: Word?, first_unlikely: Word? }
 
+// What a link passes. `calls` has each possible call once, from the innermost outward.
+data Crossing { calls: List<Word>, first_missing: Word? }
+
 type Walker { dump: read Dump, library: read Library, stack: Range }
   claim @stack.end % word_size == 0
 
@@ -160,11 +163,9 @@ fn Walker.follow_link(self, frame: Frame, floor: Boundary, fp: Word?, gaps: [Gap
 
   // A function that saves no link leaves fp alone, so this link may belong to an older frame. The
   // frame that it leads to won't be marked as a guess, so even an unlikely call is reported.
-  skipped = @search(floor, link)
-  var all_gaps = skipped.after(gaps)
-  if skipped.first_unlikely is some(call) { all_gaps.push(:passed_over(call)) }
-  if skipped.candidate is some((_, call)) { all_gaps.push(:passed_over(call)) }
-  Step { outcome, gaps: all_gaps }
+  passed = @cross(floor, link)
+  named = passed.calls.map(call => Gap.passed_over(call))
+  Step { outcome, gaps: with_missing(gaps, passed.first_missing) + named }
 }
 
 fn Walker.scan(self, frame: Frame, floor: Boundary, fp: Word?, gaps: [Gap]) -> Step {
@@ -172,17 +173,17 @@ fn Walker.scan(self, frame: Frame, floor: Boundary, fp: Word?, gaps: [Gap]) -> S
   claim @is_right_step(Call { frame, gaps: result.gaps }, result.outcome)
 
   found = @search(floor, @stack.end)
-  var all_gaps = found.after(gaps)
+  var all_gaps = with_missing(gaps, found.first_missing)
   if found.first_unlikely is some(call) { all_gaps.push(:scanned_past(call)) }
 
   (slot, call) = found.candidate else return Step { outcome: :lost, gaps: all_gaps }
   Step { outcome: frame.called_from(call, slot, fp, :scan), gaps: all_gaps }
 }
 
-// Returns `gaps`, followed by any memory that the search missed.
-fn Search.after(self, gaps: [Gap]) -> List<Gap> {
+// A frame size may already have led to the same missing word.
+fn with_missing(gaps: [Gap], first_missing: Word?) -> List<Gap> {
   var all = copy gaps
-  if @first_missing is some(address) { all.push_unique(:missing_memory(address)) }
+  if first_missing is some(address) { all.push_unique(:missing_memory(address)) }
   all
 }
 
@@ -197,6 +198,46 @@ fn Frame.called_from(self, call: Word, slot: Word, fp: Word?, found_by: Method) 
 // sp was overwritten, that's anywhere in the stack.
 fn Walker.floor(self, frame: Frame) -> Boundary {
   if @stack.start <= frame.sp <= @stack.end { frame.sp } else { @stack.start }
+}
+
+// Looks at all the aligned words from `start` up to `end`.
+fn Walker.cross(self, start: Boundary, end: Word) -> Crossing {
+  claim terminates
+  claim every at in start..end - 3 { @is_noted(at, result.calls, result.first_missing) }
+  claim every call in result.calls { @has_call_between(start, end, call) }
+  claim if result.first_missing is some(at) { start <= at < end and @word_at(at) is none }
+
+  var slot: Int = start.round_up(word_size)
+  var calls = Set<Word>(), first_missing: Word? = none
+  while slot <= end - word_size {
+    invariant slot % 4 == 0 and slot >= start
+    invariant if first_missing is some(missing) {
+      start <= missing < min(slot, end) and @word_at(missing) is none
+    }
+
+    invariant every call in calls { @has_call_between(start, end, call) }
+    invariant every at in start..slot { @is_noted(at, calls.keys(), first_missing) }
+
+    if @dump.memory.word(slot) is some(value) {
+      call = value - word_size
+      if @instruction_at(call) is not none { calls.add(call) }
+      slot += word_size
+    } else {
+      first_missing = first_missing else slot
+      slot = @slot_after_hole(slot) else break
+    }
+  }
+
+  Crossing { calls: calls.into_list(), first_missing }
+}
+
+spec fn Walker.is_noted(self, slot: Int, calls: [Word], first_missing: Word?) -> Bool {
+  if slot % 4 != 0 or not 0 <= slot < machine.address_space_size { return true }
+
+  match @dump.memory.word(slot) {
+    some(value) => not @has_call(slot) or any call in calls { call + 4 == value }
+    none => first_missing is some(missing) and missing <= slot
+  }
 }
 
 // Looks through the aligned words from `start` up to `end` for the first plausible return address.
@@ -246,10 +287,7 @@ fn Walker.search(self, start: Boundary, end: Boundary) -> Search {
       slot += word_size
     } else {
       first_missing = first_missing else slot
-
-      // A hole can be gigabytes long, so it's crossed in one jump.
-      next = @dump.memory.next_held(slot + 1) else break
-      slot = Int(next).round_up(word_size)
+      slot = @slot_after_hole(slot) else break
     }
   }
 
@@ -270,6 +308,14 @@ spec fn Walker.is_rightly_passed(
     some(_) => not @has_plausible_call(slot) and (first_unlikely is not none or not @has_call(slot))
     none => first_missing is some(missing) and missing <= slot
   }
+}
+
+// A hole can be gigabytes long, so it's crossed in one jump. Returns none if the dump holds no
+// more.
+fn Walker.slot_after_hole(self, missing: Word) -> Int? {
+  require missing % word_size == 0
+
+  Int(try @dump.memory.next_held(missing + 1)).round_up(word_size)
 }
 
 // Returns the value that fp had in this frame's caller.
