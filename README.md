@@ -249,7 +249,7 @@ Only tested:
 - The order of a blamed dump's warnings, and that each comes from a frame on the way to the blamed one.
 - That every frame, guess mark, warning and readable dump reaches the printed text, and the rest of
   that text.
-- That neither a report nor the text of a group's warnings is held in memory.
+- That neither a report nor the text of a frame's or a group's warnings is held in memory.
 - That every round which qualifies is folded, by the right length, and that the rounds and fold lines
   reach the printed text.
 - That a huge file of the wrong kind is skipped, and that a long build identifier in a dump doesn't

@@ -90,7 +90,10 @@ fn folded(dump: Dump, library: Library, calls: [Call]) -> List<Run> {
       calls[i].frame.address == shown.frame.address
         and calls[i].frame.found_by == shown.frame.found_by
         and calls[i].frame.is_guess == shown.frame.is_guess
-        and printed_gaps(dump, library, calls[i].gaps) == printed_gaps(dump, library, shown.gaps)
+        and calls[i].gaps.size == shown.gaps.size
+        and every j, gap in calls[i].gaps {
+          printed_gap(dump, library, gap) == printed_gap(dump, library, shown.gaps[j])
+        }
     }
   }
 
@@ -109,12 +112,24 @@ fn are_alike(dump: Dump, library: Library, a: Call, b: Call) -> Bool {
   a.frame.address == b.frame.address
     and a.frame.found_by == b.frame.found_by
     and a.frame.is_guess == b.frame.is_guess
-    and (a.gaps == b.gaps
-      or printed_gaps(dump, library, a.gaps) == printed_gaps(dump, library, b.gaps))
+    and are_printed_alike(dump, library, a.gaps, b.gaps)
 }
 
-fn printed_gaps(dump: Dump, library: Library, gaps: [Gap]) -> List<Text> {
-  gaps.map(gap => printf.replace_control_chars(gap_text(gap, dump, library)))
+// A link can have thousands of warnings that each repeat a long name, so their text isn't kept.
+fn are_printed_alike(dump: Dump, library: Library, a: [Gap], b: [Gap]) -> Bool {
+  if a.size != b.size { return false }
+
+  for i, gap in a {
+    if gap != b[i] and printed_gap(dump, library, gap) != printed_gap(dump, library, b[i]) {
+      return false
+    }
+  }
+
+  true
+}
+
+fn printed_gap(dump: Dump, library: Library, gap: Gap) -> Text {
+  printf.replace_control_chars(gap_text(gap, dump, library))
 }
 
 fn fold_line(run: Run) -> Text {

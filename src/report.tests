@@ -284,3 +284,43 @@ test "a frame that's reached through a scan isn't a repeat of one that isn't" {
     "  end of the stack",
   ]
 }
+
+test "a frame isn't a repeat if its link passes one more call, or another further out" {
+  thread = "call codec+16 frame 12 linked;".repeat(3)
+    + "stop codec+32 frame 4 linked;"
+    + "write $sp+8 app+0x504; write $sp+24 app+0x504; write $sp+40 app+0x504;"
+  alike = thread + "write $sp+12 app+0x214; write $sp+28 app+0x214; write $sp+44 app+0x214;"
+  expect stack_lines(samples.sample(alike)).has("  ... #2 to #3 repeat #1 (3 rounds in all)")
+
+  made = samples.sample(alike + "write $sp+{each(12, 28, 44)} {each("0", "app+0x314")}")
+  expect stack_lines(made) == stack_lines(made, Options {})
+}
+
+test "folding doesn't hold the text of a frame's warnings in memory" {
+  count = 200
+  name = "n".repeat(50_000)
+  modules = samples.modules.replace(" copy\n", " {name}\n").replace("0x500..0x600", "0x500..0x1000")
+
+  // Three links each pass other calls, which are all on one line.
+  var thread =
+    "call codec+16 frame {4 * count + 4} linked;".repeat(3) + "stop codec+32 frame 4 linked;"
+  for link in 0..3 {
+    for i in 0..count {
+      thread.add(
+        "write $sp+{8 + (4 * count + 8) * link + 4 * i} app+{0x504 + 4 * (count * link + i)};"
+      )
+    }
+  }
+
+  made = samples.from_scenario(modules + samples.dump_text("d", thread))
+  long_lines = tasks.isolated(limits: tasks.Limits { memory: 4 << 20 }, () => {
+    var seen = 0
+    write("d.dump", made.dump, made.library, Options { folds: true }, line => {
+      if line.size > name.size { seen += 1 }
+    })
+
+    seen
+  })
+
+  expect long_lines == count
+}

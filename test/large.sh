@@ -1,6 +1,6 @@
 #!/bin/sh
-# Runs a deep stack, a long scan, a huge hole, many dumps, long lists, a huge report and a huge file
-# through the built program, $PROGRAM.
+# Runs a deep stack, a long scan, a huge hole, many dumps, long lists, a huge report, a long link and
+# a huge file through the built program, $PROGRAM.
 set -eu
 
 awk 'BEGIN {
@@ -75,6 +75,27 @@ awk 'BEGIN {
 "$PROGRAM" make scenario --out made > /dev/null
 echo 'module long_*' > list
 test "$("$PROGRAM" group made/warned.dump --shared list | grep -c '^  calls may be missing')" = 10000
+
+# One link passes 500,000 calls, each of them twice. In the second dump it first crosses a huge hole.
+awk 'BEGIN {
+  count = 500000
+  print "module lib 01 size " count * 4 "\nmodule app 02 size 256"
+  for (d = 0; d < 2; d++) {
+    print "dump link" d "\nload lib 01 at 0x1000\nload app 02 at 0"
+    print "thread 1 stack 0x10000000..0x100000000\ncall 16 frame 0\ncall 0x1000 frame 4 linked"
+    for (i = 0; i < 2 * count; i++) print "call lib+" i % count * 4 " frame 0"
+    print "stop lib+0 frame 0\nfault overflow" (d ? "\nregister sp 0" : "")
+  }
+}' > scenario
+"$PROGRAM" make scenario --out made > /dev/null
+echo 'module lib' > list
+for command in 'show --fold' 'group --shared list'; do
+  for holes in 0 1; do
+    timeout 30 "$PROGRAM" $command made/link$holes.dump > printed
+    test "$(grep -c ' the link passes what may be lib+' printed)" = 500000
+    test "$(grep -c ' the dump lacks ' printed)" = $holes
+  done
+done
 
 # A file of the wrong kind is skipped like any other, even if it's larger than memory.
 # This takes its first bytes, the kind that's wanted, and the arguments that lead to it.
