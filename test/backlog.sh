@@ -26,3 +26,34 @@ awk 'BEGIN {
 
 # One dump stands for a backlog of 10,000, which would be slow to make.
 expect_quick show $(awk 'BEGIN { for (d = 0; d < 10000; d++) print "made/modules.dump" }')
+
+# Each of these dumps has 300,000 of something else that's looked up in the symbols.
+awk 'BEGIN {
+  count = 300000
+  for (m = 0; m < count; m++) printf "module lib%d ff%06x size 16\n", m, m
+  print "module wide fe size " count * 4 "\nmodule own fd size 16"
+  opening = "\nload wide fe at 0x1000\nload own fd at 0\nthread 0 stack 0x1000000..0x2000000"
+  closing = "stop wide+0 frame 0\nfault abort"
+
+  print "dump loads"
+  for (m = 0; m < count; m++) printf "load lib%d ff%06x at %d\n", m, m, (count + m) * 16
+  print opening "\n" closing
+
+  print "dump threads" opening "\n" closing
+  for (i = 1; i <= count; i++) print "thread " i " stack " i * 4 ".." i * 4 + 4 "\nstop 4 frame 0"
+
+  print "dump frames" opening "\ncall own+0 frame 0"
+  for (i = 0; i < count; i++) print "call wide+" i * 4 " frame 0"
+  print closing
+
+  print "dump warnings" opening "\ncall own+0 frame 0\ncall wide+0 frame 4 linked"
+  for (i = 0; i < count; i++) print "call wide+" i * 4 " frame 0"
+  print closing
+}' > scenario
+"$PROGRAM" make scenario --out made > /dev/null
+
+echo 'module wide' > list
+for name in loads threads frames warnings; do
+  expect_quick show made/$name.dump --shared list --fold
+  expect_quick group made/$name.dump --shared list
+done
