@@ -254,6 +254,7 @@ Only tested:
   reach the printed text.
 - That a huge file of the wrong kind is skipped, and that a long build identifier in a dump doesn't
   slow down each frame.
+- That symbol files which no dump needs only take the time to read them.
 - The rest of scenarios, writing and reading back the files, and finding them.
 
 A file's checksum, and its rules such as that a table's ranges or two threads' stacks don't overlap,

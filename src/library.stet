@@ -5,9 +5,19 @@ import ./machine { Word }
 import ./range_map { RangeMap }
 import ./symbols { Build, FrameShape, Name, SourceLine, Symbols }
 
-pub type Library { by_build: Map<Build, Symbols> = Map(), longest_id: Size = 0 }
+pub type Library {
+  by_build: Map<Build, Symbols> = Map(),
+  builds_by_name: Map<Text, List<Build>> = Map(),
+  longest_id: Size = 0,
+}
   claim every build, symbols in @by_build { symbols.build == build }
   claim every build, _ in @by_build { build.id.size <= @longest_id }
+  claim every name, builds in @builds_by_name {
+    every build in builds { @by_build.get(build)?.module_name == name }
+  }
+  claim every build, symbols in @by_build {
+    @builds_by_name.get(symbols.module_name) is some(builds) and builds.has(build)
+  }
 
 // Two symbol files say different things about one build, so one of them is wrong.
 pub data Conflict { build: Build }
@@ -21,7 +31,12 @@ pub fn Library.add(edit self, take symbols: Symbols) {
   claim every build, _ in @by_build { (old @by_build).has(build) or build == old symbols.build }
 
   build = symbols.build
-  if @by_build.get(build) is some(had) and had != symbols { fail Conflict { build } }
+  if @by_build.get(build) is some(had) {
+    if had != symbols { fail Conflict { build } }
+    return
+  }
+
+  @builds_by_name.get_or_insert(symbols.module_name, []).push(build)
   @longest_id = max(@longest_id, build.id.size)
   @by_build[build] = symbols
 }
@@ -44,11 +59,15 @@ pub spec fn Library.line_at(self, build: Build, offset: Int) -> SourceLine? {
   (try @by_build.get(build)).lines.value_at(offset)
 }
 
-// Lets a report explain why a module's symbols weren't used.
+// Lets a report explain why a module's symbols weren't used. They're in the order that they were
+// added.
 pub fn Library.builds_of(self, module_name: Str) -> List<Build> {
-  @by_build.filter_map((build, symbols) => {
-    if symbols.module_name == module_name { some(copy build) } else { none }
-  })
+  claim every build in result { @by_build.get(build)?.module_name == module_name }
+  claim every build, symbols in @by_build {
+    if symbols.module_name == module_name { result.has(build) }
+  }
+
+  @builds_by_name.get(module_name) else []
 }
 
 // A position inside a loaded module.

@@ -47,3 +47,23 @@ test "a second file for a build has to say the same" {
   library.add(symbols_of("app", "a1"))
   expect library.add(symbols_of("app", "a1", "other")) fails Conflict { .. }
 }
+
+table Added   | module: Str | build: Str {
+  app         | "app"       | "a2"
+  earlier_app | "app"       | "a1"
+  later_app   | "app"       | "a3"
+  other       | "App"       | "b1"
+  conflicting | "App"       | "a1"
+}
+
+test "a module's builds are listed once each, in the order that they came" (files: List<Added>) {
+  var library = Library.new(), kept = List<Added>()
+  for file in files {
+    library.add(symbols_of(file.module, file.build)) catch Conflict { .. } { continue }
+    kept.push_unique(file)
+  }
+
+  name = each("app", "App", "ap")
+  expect library.builds_of(name).map(build => "{build}")
+    == kept.filter(file => file.module == name).map(file => "{file.build}")
+}
