@@ -183,7 +183,8 @@ test "a symbol folder's subfolders aren't searched" with scenarios {
   with_sample(() => {
     without = run_command("show out/one.dump")
     expect run_command("make in -o top/inner").exit_code == 0
-    expect run_command("show out/one.dump -s top") == without
+    expect run_command("show out/one.dump -s top")
+      == CommandResult { ..without, stderr: "crashdump: top has no .sym files\n" }
   })
 }
 
@@ -1023,5 +1024,22 @@ test "dumps whose links pass different calls, or missing memory, are kept apart"
   with_hidden_callers(() => {
     expect run_command("group o/save.dump o/load.dump o/hole.dump --symbols o --shared shared.txt")
       == CommandResult { stdout }
+  })
+}
+
+// The tests below are about paths that are given by mistake.
+
+test "a symbol folder with no .sym files is reported, and the run goes on" with scenarios {
+  stdout = """
+    1 dump: work at work.c:40 in app
+      o/plain.dump: bad write
+        stopped: copy at copy.c:50 in app
+
+    """
+
+  with_hidden_callers(() => {
+    write_file("store/old/notes.txt", "No symbols here.\n")
+    expect run_command("group o/plain.dump --symbols store --symbols o --shared shared.txt")
+      == CommandResult { stdout, stderr: "crashdump: store has no .sym files\n" }
   })
 }
