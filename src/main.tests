@@ -1043,3 +1043,50 @@ test "a symbol folder with no .sym files is reported, and the run goes on" with 
       == CommandResult { stdout, stderr: "crashdump: store has no .sym files\n" }
   })
 }
+
+// Each of these files holds app's symbols, whatever it's called.
+table Entry    | path: Str       | is_read: Bool {
+  symbol_file  | "app.sym"       | true
+  only_ending  | ".sym"          | true
+  upper_case   | "app.SYM"       | false
+  backup       | "app.sym.old"   | false
+  no_dot       | "appsym"        | false
+  further_down | "inner/app.sym" | false
+}
+
+type Entries = List<Entry> where 1 <= it.size <= 3
+type Folders = List<(Entries, Bool)> where 1 <= it.size <= 3
+
+test "every symbol folder either gives its symbols or is reported, as it was named" (
+  folders: Folders,
+  is_group: Bool,
+) with scenarios {
+  with_sample(() => {
+    var options = "", stderr = "", has_symbols = false
+    for number, (entries, has_slash) in folders {
+      for entry in entries {
+        write_file("my {number}/{entry.path}", saved("out/app-a1.sym"))
+      }
+
+      given = if has_slash { "./my {number}/" } else { "my {number}" }
+      options.add(" -s '{given}'")
+      if entries.any(entry => entry.is_read) {
+        has_symbols = true
+      } else {
+        stderr.add("crashdump: {given} has no .sym files\n")
+      }
+    }
+
+    command = if is_group { "group out/one.dump" } else { "show out/one.dump" }
+    stdout = run_command(command + if has_symbols { " -s out" } else { "" }).stdout
+    expect run_command(command + options) == CommandResult { stdout, stderr }
+  })
+}
+
+test "a symbol folder's name can't forge a line" with scenarios {
+  with_sample(() => {
+    write_file("a\nb/notes.txt", "")
+    expect run_command("group out/one.dump -s 'a\nb'").stderr
+      == "crashdump: a\\x0ab has no .sym files\n"
+  })
+}
