@@ -45,7 +45,7 @@
 - A dump or symbol file that can't be read is reported and skipped, and the run exits with 1. A
   `--symbols` path that doesn't exist stops the run, and so do two files that disagree about a build,
   even if only on its module's name, or if no dump has that build.
-- A `--symbols` folder's subfolders aren't searched, and a link that leads out of it isn't followed.
+- A link that leads out of a `--symbols` folder isn't followed.
 - A return address has to be a multiple of 4, and come right after an instruction in a module. For
   a scan, that instruction also has to be in a function if the module has symbols.
 - A link is trusted only if it's aligned, is in the stack at or above sp, isn't at address zero, and

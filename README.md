@@ -10,10 +10,13 @@ Build it with `stet build`, which writes tmp/main. Then:
     tmp/main show tmp/demo/monday.dump --symbols tmp/demo
     tmp/main group tmp/demo/*.dump --symbols tmp/demo
 
-`--symbols` takes a symbol file or a folder of .sym files, and can be repeated. The exit code is 1
-if a file couldn't be read or written, or a scenario or a list has a mistake, and 2 for a wrong
-command line. It's 101 if standard output couldn't be written, 141 if that's a closed pipe, and 102
-if memory ran out.
+`--symbols` takes a symbol file or a folder of .sym files, and can be repeated. Subfolders aren't
+searched. For a folder with no name that ends in `.sym`, `crashdump: FOLDER has no .sym files` is
+printed on standard error, and the run goes on with the same output and exit code.
+
+The exit code is 1 if a file couldn't be read or written, or a scenario or a list has a mistake, and
+2 for a wrong command line. It's 101 if standard output couldn't be written, 141 if that's a closed
+pipe, and 102 if memory ran out.
 
 ## Reading a stack
 

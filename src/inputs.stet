@@ -16,7 +16,12 @@ pub data Disagreement { build: Build, first: Text, second: Text }
 pub fn Inputs.with_symbols(sources: [cli.File]) -> Inputs {
   var inputs = Inputs { library: Library.new() }, origins = Map<Build, Text>()
   for source in sources {
-    for (name, path) in symbol_files(source) {
+    files = symbol_files(source)
+    if files.is_empty() {
+      io.print_error("crashdump: {system.unquoted_line(source.text())} has no .sym files")
+    }
+
+    for (name, path) in files {
       found = symbols.decode(read_file(:symbols, path)) catch e {
         inputs.skip(name, match e {
           io.Error(error) => "{error.reason}"
