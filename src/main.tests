@@ -1090,3 +1090,21 @@ test "a symbol folder's name can't forge a line" with scenarios {
       == "crashdump: a\\x0ab has no .sym files\n"
   })
 }
+
+test "group takes a repeated dump once, where it first comes" with scenarios {
+  stdout = """
+    2 dumps: copy at copy.c:50 in app
+      o/plain.dump: bad write
+      o/wild.dump: bad jump
+
+    1 dump: lib+0x10, build b1
+      o/save.dump: abort
+
+    """
+
+  with_hidden_callers(() => {
+    expect run_command(
+      "group o/save.dump o/plain.dump o/save.dump o/save.dump o/wild.dump --symbols o"
+    ) == CommandResult { stdout }
+  })
+}
