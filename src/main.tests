@@ -1108,3 +1108,36 @@ test "group takes a repeated dump once, where it first comes" with scenarios {
     ) == CommandResult { stdout }
   })
 }
+
+table Given     | words: Str            | is_dump: Bool {
+  save          | "o/save.dump"         | true
+  same_file     | "./o/save.dump"       | true
+  doubled_slash | "o//save.dump"        | true
+  plain         | "o/plain.dump"        | true
+  wild          | "o/wild.dump"         | true
+  absent        | "o/Save.dump"         | false
+  not_a_dump    | "o/app-a1.sym"        | false
+  symbols       | "-s o/app-a1.sym"     | false
+  not_symbols   | "-s s.txt"            | false
+  no_symbols    | "-s ."                | false
+  list          | "--shared shared.txt" | false
+}
+
+type CommandLine = List<Given> where it.size <= 10
+
+test "however often a path is repeated, group prints the same, and lists each dump once" (
+  drawn: CommandLine,
+) with scenarios {
+  repeated = [Given.wild] + drawn + drawn.reversed()
+  var once = List<Given>()
+  for given in repeated { once.push_unique(given) }
+
+  with_hidden_callers(() => {
+    ran = run_command("group " + repeated.map(given => given.words).join(" "))
+    expect ran == run_command("group " + once.map(given => given.words).join(" "))
+
+    for given in once {
+      expect ran.stdout.count("  {given.words}: ") == Int(given.is_dump)
+    }
+  })
+}
