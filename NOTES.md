@@ -28,6 +28,7 @@
 12. If pc isn't a multiple of 4, every caller in that thread is marked as a guess.
 13. A link never passes a possible call in a module without naming it, or missing memory without
     saying so.
+14. However often I repeat a path, `group` prints the same.
 
 ## Other rules
 - Calls made from outside every module needn't be found, as such a return address looks like any
@@ -45,6 +46,8 @@
 - A dump or symbol file that can't be read is reported and skipped, and the run exits with 1. A
   `--symbols` path that doesn't exist stops the run, and so do two files that disagree about a build,
   even if only on its module's name, or if no dump has that build.
+- `group` takes a repeated `--symbols` path once too, so it reports a bad file or an empty folder once.
+  `show` reports it each time.
 - A link that leads out of a `--symbols` folder isn't followed.
 - A return address has to be a multiple of 4, and come right after an instruction in a module. For
   a scan, that instruction also has to be in a function if the module has symbols.

@@ -83,6 +83,10 @@ Two dumps failed in the same place if their failed threads stopped at:
 Those warnings begin `calls may be missing`. They say that the scan for the caller crossed missing
 memory, or name the first possible call that it passed.
 
+`group` takes a path that's repeated letter for letter just once, where it first comes, and reports an
+unreadable one once. Different paths are different dumps, even if they lead to one file, as `a.dump`
+and `./a.dump` do. `show` prints a dump each time that it's named.
+
 ## Shared routines
 
 Unrelated bugs can fail in one routine, such as abort, and one bug can fail at several places in a
@@ -245,7 +249,7 @@ Only tested:
 - That scans find the real calls when there are no stale addresses. A call that's in none of its
   module's functions is only named in a warning.
 - That a link's warnings come in order and once each, and which call a scan names if it passes several.
-- The order of groups of one size.
+- The order of groups of one size, and that `group` takes a repeated path once.
 - Reading the lists, and that a frame is looked up by its module's and its function's printed names.
 - How warnings are worded. Grouping blamed dumps and folding both compare warnings by their wording,
   so it isn't proved that they tell different warnings apart.
@@ -258,7 +262,8 @@ Only tested:
 - That a huge file of the wrong kind is skipped, and that a long build identifier in a dump doesn't
   slow down each frame.
 - That symbol files which no dump needs only take the time to read them.
-- The rest of scenarios, writing and reading back the files, and finding them.
+- The rest of scenarios, writing and reading back the files, finding them, and reporting a folder that
+  has none.
 
 A file's checksum, and its rules such as that a table's ranges or two threads' stacks don't overlap,
 are checked whenever it's read.

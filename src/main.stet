@@ -99,14 +99,25 @@ fn group(files: [cli.File], lookup: Lookup) -> u8 {
   claim never panics
 
   shared = read_shared(lookup.shared)
-  var input = Inputs.with_symbols(lookup.symbols), crashes = List<groups.Crash>()
-  for file in files {
+  var input = Inputs.with_symbols(without_repeats(lookup.symbols)), crashes = List<groups.Crash>()
+  for file in without_repeats(files) {
     dump = input.read_dump(file) else continue
     crashes.push(groups.crash_of(file.text(), dump, input.library, shared))
   }
 
   groups.write(crashes, print_line)
   if input.has_skipped { exit_failed } else { exit_ok }
+}
+
+// Keeps each path where it first comes. Paths that aren't UTF-8 can be printed alike, so it's their
+// bytes that are compared.
+fn without_repeats(files: [cli.File]) -> List<cli.File> {
+  var seen = Set<List<u8>>(), firsts = List<cli.File>()
+  for file in files {
+    if seen.add(file.setting().exact_bytes()) { firsts.push(file) }
+  }
+
+  firsts
 }
 
 // A name in a dump or a symbol file mustn't be able to forge a line, or control the terminal.
