@@ -1,10 +1,6 @@
 # Notes
 
 ## Open questions
-- May `--fold` hide how a frame was found? Its ticket compares only addresses and warning lines, which
-  would pass scanned frames off as repeats of one that isn't a guess. That breaks rule 2 and SPEC.md,
-  so a repeat also has to have the same method and guess mark. Frame 0 is thus never in a round that
-  repeats, as no other frame comes from the registers.
 - SPEC.md leaves the machine, the two file formats and the scenario language to be invented.
   README.md describes the ones that were chosen.
 
