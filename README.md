@@ -248,7 +248,7 @@ Only tested:
 - That scenarios lay out stacks as those proofs suppose.
 - That scans find the real calls when there are no stale addresses. A call that's in none of its
   module's functions is only named in a warning.
-- That a link's warnings come in order and once each, and which call a scan names if it passes several.
+- That a link's warnings come in order and once each, and which of several calls a scan names.
 - The order of groups of one size, and that `group` takes a repeated path once.
 - Reading the lists, and that a frame is looked up by its module's and its function's printed names.
 - How warnings are worded. Grouping blamed dumps and folding both compare warnings by their wording,
@@ -261,7 +261,7 @@ Only tested:
   reach the printed text.
 - That a huge file of the wrong kind is skipped, and that a long build identifier in a dump doesn't
   slow down each frame.
-- That symbol files which no dump needs only take the time to read them.
+- That once they're read, symbol files which no dump needs don't slow down a run.
 - The rest of scenarios, writing and reading back the files, finding them, and reporting a folder that
   has none.
 

@@ -208,7 +208,7 @@ type Locals = List<Local> where it.size <= 10
 test "a link warns of its first missing word, and then of each possible call once, in order" (
   locals: Locals,
 ) {
-  // These are the frame that stops, and the warning about its size. `load` has none of its own yet.
+  // codec has no frame size. `load`'s is zero here, so it leads to an extra word below the locals.
   (stop, size, about_size) = each(
     ("codec+0x10", 0, ""),
     ("app+0x204", 4, "(a5a5a5a5 at {(0x8fec - 4 * locals.size).hex(1)}), "),
