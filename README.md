@@ -143,9 +143,17 @@ heads the dump's group, so it's 0 unless a caller is blamed.
   warning. So its caller can be blamed in its place.
 - A wild jump to a multiple of 4 in a module can't be told from an ordinary stop. The frame size or
   link that's then used can skip the real caller, and another can be blamed with no guess or warning.
-- Files, names and build identifiers have no size limits. A file that doesn't fit in memory ends the
-  run, and long names take time at every frame. A group's warnings are never cut short, so a small
-  dump can print a lot, but a long name doesn't cost memory again for each warning.
+- A list can't name just `operator*`, since its final star matches any ending.
+- A group's count has commas from 1,000 on, as in `20,000 dumps:`.
+- Every symbol file is held in memory, whether or not a dump needs it. A dump takes about twice its
+  size, and more if it's mostly frames or possible calls.
+- The reader sets no limit on the size of a file, a name or a build identifier. A file that doesn't fit
+  in memory ends the run, and long names take time at every frame. A group's warnings are never cut
+  short, so a small dump can print a lot, but a long name doesn't cost memory again for each warning.
+- `make` leaves older files in `--out`, and can stop partway if a file can't be written. Either way,
+  the folder can end up with files from two versions of a scenario.
+- `make` names a symbol file after its module's name and build, so those have to fit in a file's name.
+- An `--out` path with `..` after a missing folder is refused with `access is denied`.
 
 ## The machine
 
