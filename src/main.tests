@@ -203,9 +203,8 @@ test "make replaces a file whole or not at all" with scenarios {
   })
 }
 
-// The tests below are about --shared.
-
-const libc_and_app = """
+// Nobody has the symbols for libc's build c2, or for lib. Build a2 is a later app.
+const modules = """
   module libc c1 size 0x1000
     function 0x0..0x100 abort
     line 0x0..0x100 abort.c:5
@@ -223,16 +222,31 @@ const libc_and_app = """
     frame 0x0..0x100 8 linked
     function 0x100..0x200 save
     line 0x100..0x200 save.c:20
-    frame 0x100..0x200 16 linked
+    frame 0x100..0x200 8 linked
     function 0x200..0x300 load
     line 0x200..0x300 load.c:30
-    frame 0x200..0x300 16 linked
+    frame 0x200..0x300 8 linked
     function 0x300..0x400 check_failed
     line 0x300..0x400 check.c:40
     frame 0x300..0x400 8 linked
     function 0x400..0x500 operator new
     line 0x400..0x500 new.c:50
     frame 0x400..0x500 8 linked
+    function 0x500..0x600 work
+    line 0x500..0x600 work.c:40
+    frame 0x500..0x600 4
+    function 0x600..0x700 copy
+    line 0x600..0x700 copy.c:50
+    frame 0x600..0x700 8
+    function 0x700..0x800 value
+    line 0x700..0x800 value.c:20
+    frame 0x700..0x800 8 linked
+    function 0x800..0x900 list
+    line 0x800..0x900 list.c:30
+    frame 0x800..0x900 8 linked
+    function 0x900..0xa00 emit
+    line 0x900..0xa00 emit.c:40
+    frame 0x900..0xa00 8 linked
   module app a2 size 0x1000
     function 0x0..0x100 main
     line 0x0..0x100 main.c:10
@@ -240,65 +254,144 @@ const libc_and_app = """
     function 0x500..0x600 save
     line 0x500..0x600 save.c:20
     frame 0x500..0x600 24 linked
+  module lib b1 size 0x100
 
   """
 
-// Each line has a dump's name, its builds of libc and app, and its threads' statements.
-const libc_dumps = """
-  a c1 a1: call app+0x10; call app+0x110; stop libc+0x10; fault abort
-  b c1 a1: call app+0x10; call app+0x210; call app+0x310; stop libc+0x10; fault abort; thread 2 stack 0x6000..0x7000; call app+0x10; stop libc+0x110
-  c c1 a2: call app+0x10; call app+0x520; stop libc+0x110; fault bad write
-  d c1 a1: call app+0x10; stop app+0x120; fault bad read
-  e c1 a1: call app+0x10; call app+0x210; stop app+0x410; fault out of memory
-  f c2 a1: call app+0x10; call app+0x110; stop libc+0x10 frame 8 linked; fault abort
-  g c2 a1: call app+0x10; call app+0x110; stop libc+0x110 frame 0; fault bad write
-  h c2 a1: call app+0x10; call app+0x210; stop libc+0x110 frame 0; fault bad write
-  i c2 a1: call app+0x10; call app+0x110; stop libc+0x120 frame 0; fault bad read
-  j c2 a1: call app+0x10; call app+0x110; stop libc+0x110 frame 0; fault bad write; register fp 0
-  k c1 a1: call app+0x10; call app+0x110; stop libc+0x110; fault bad write; omit $sp+0..$sp+4
-  l c1 a1: call app+0x10; call app+0x110; stop libc+0x110; fault bad write; write $sp+0 0x41414141
-  m c1 a1: call app+0x10; call app+0x110; call libc+0x210; stop 0 frame 0; fault bad jump
-  n c1 a1: call app+0x10; call app+0x110; stop 0 frame 0; fault bad jump
-  o c1 a1: call libc+0x210; stop libc+0x10; fault abort
-  p c1 a1: call libc+0x210; stop 0 frame 0; fault bad jump
-  q c2 a1: call app+0x10; call app+0x110; call libc+0x210 frame 0; stop libc+0x110 frame 0; fault bad read
-  """
+table Load  | words: Str {
+  libc      | "libc c1 at 0x10000"
+  bare_libc | "libc c2 at 0x10000"
+  app       | "app a1 at 0x20000"
+  later_app | "app a2 at 0x20000"
+  lib       | "lib b1 at 0x30000"
+}
 
-// Starts with those dumps and their symbols in o/, and with two lists.
-fn with_lists(scene: fn()) {
-  var text: Text = libc_and_app
-  for row in libc_dumps.lines() {
-    (head, some(lines)) = row.cut(':') else panic("a row has a colon")
-    [name, libc, app] = head.words().list() else panic("a row starts with three words")
-    text.add("dump {name}\nload libc {libc} at 0x10000\nload app {app} at 0x20000\n")
-    text.add("thread 1 stack 0x8000..0x9000\n{lines.replace(";", "\n")}\n")
+// `lines` has the statements of thread 1, and then any other threads, with `;` between them.
+data Sketch { name: Text, loads: List<Load>, lines: Text }
+
+fn Sketch.new(name: Str, loads: [Load], lines: Str) -> Sketch { Sketch { name, loads, lines } }
+
+// Starts with the scenario in s.txt, and with its dumps and symbols in o/.
+fn with_dumps(dumps: [Sketch], scene: fn()) {
+  var text: Text = modules, stdout = "wrote libc-c1.sym\nwrote app-a1.sym\nwrote app-a2.sym\n"
+  for each in dumps {
+    text.add("dump {each.name}\n")
+    for load in each.loads { text.add("load {load.words}\n") }
+    text.add("thread 1 stack 0x8000..0x9000\n{each.lines.replace(";", "\n")}\n")
+    stdout.add("wrote {each.name}.dump\n")
   }
 
   with_tool(() => {
     write_file("s.txt", text)
-    write_file("system.txt", "# The system's library\nmodule libc\n")
-    write_file("ours.txt", "function check_*   # every check\n\n  function operator new\n")
-    expect run_command("make s.txt --out o").exit_code == 0
+    expect run_command("make s.txt --out o") == CommandResult { stdout }
     scene()
   })
 }
 
-// Runs a command on the dumps that `names` has a letter for.
-fn run_on(command: Str, names: Str, options: Str) -> CommandResult {
-  dumps = names.char_list().map(name => "o/{name}.dump").join(" ")
-  run_command("{command} {dumps} --symbols o {options}")
+// Runs a command on these dumps in o/, with the symbols there.
+fn run_on(command: Str, names: [Str], options: Str = "") -> CommandResult {
+  run_command("{command} {names.map(name => "o/{name}.dump").join(" ")} --symbols o {options}")
+}
+
+// The tests below are about --shared.
+
+const libc_dumps: List<Sketch> = [
+  Sketch(
+    "save_aborts",
+    [:libc, :app],
+    "call app+0x10; call app+0x110; stop libc+0x10; fault abort",
+  ),
+  Sketch(
+    "load_fails_check",
+    [:libc, :app],
+    "call app+0x10; call app+0x210; call app+0x310; stop libc+0x10; fault abort;"
+      + "thread 2 stack 0x6000..0x7000; call app+0x10; stop libc+0x110",
+  ),
+  Sketch(
+    "later_save_copies",
+    [:libc, :later_app],
+    "call app+0x10; call app+0x520; stop libc+0x110; fault bad write",
+  ),
+  Sketch("save_itself", [:libc, :app], "call app+0x10; stop app+0x120; fault bad read"),
+  Sketch(
+    "load_runs_out",
+    [:libc, :app],
+    "call app+0x10; call app+0x210; stop app+0x410; fault out of memory",
+  ),
+  Sketch(
+    "bare_abort",
+    [:bare_libc, :app],
+    "call app+0x10; call app+0x110; stop libc+0x10 frame 8 linked; fault abort",
+  ),
+  Sketch(
+    "link_passes_save",
+    [:bare_libc, :app],
+    "call app+0x10; call app+0x110; stop libc+0x110 frame 0; fault bad write",
+  ),
+  Sketch(
+    "link_passes_load",
+    [:bare_libc, :app],
+    "call app+0x10; call app+0x210; stop libc+0x110 frame 0; fault bad write",
+  ),
+  Sketch(
+    "link_passes_save_too",
+    [:bare_libc, :app],
+    "call app+0x10; call app+0x110; stop libc+0x120 frame 0; fault bad read",
+  ),
+  Sketch(
+    "scan_finds_save",
+    [:bare_libc, :app],
+    "call app+0x10; call app+0x110; stop libc+0x110 frame 0; fault bad write; register fp 0",
+  ),
+  Sketch(
+    "return_missing",
+    [:libc, :app],
+    "call app+0x10; call app+0x110; stop libc+0x110; fault bad write; omit $sp+0..$sp+4",
+  ),
+  Sketch(
+    "return_smashed",
+    [:libc, :app],
+    "call app+0x10; call app+0x110; stop libc+0x110; fault bad write; write $sp+0 0x41414141",
+  ),
+  Sketch(
+    "qsort_calls_null",
+    [:libc, :app],
+    "call app+0x10; call app+0x110; call libc+0x210; stop 0 frame 0; fault bad jump",
+  ),
+  Sketch(
+    "save_calls_null",
+    [:libc, :app],
+    "call app+0x10; call app+0x110; stop 0 frame 0; fault bad jump",
+  ),
+  Sketch("only_libc_aborts", [:libc, :app], "call libc+0x210; stop libc+0x10; fault abort"),
+  Sketch("only_libc_calls_null", [:libc, :app], "call libc+0x210; stop 0 frame 0; fault bad jump"),
+  Sketch(
+    "link_passes_two",
+    [:bare_libc, :app],
+    "call app+0x10; call app+0x110; call libc+0x210 frame 0; stop libc+0x110 frame 0;"
+      + "fault bad read",
+  ),
+]
+
+// Starts with those dumps, and with two lists.
+fn with_lists(scene: fn()) {
+  with_dumps(libc_dumps, () => {
+    write_file("system.txt", "# The system's library\nmodule libc\n")
+    write_file("ours.txt", "function check_*   # every check\n\n  function operator new\n")
+    scene()
+  })
 }
 
 test "show says which frame of the failed thread is blamed" with scenarios {
   stdout = """
-    o/b.dump: abort, in thread 1
+    o/load_fails_check.dump: abort, in thread 1
 
     Modules
       0x00010000  libc, build c1: symbols match
       0x00020000  app, build a1: symbols match
 
     Thread 1 (failed)
-      pc=0x00010010 sp=0x00008fc8 fp=0x00008fcc r0=0x00000000 r1=0x00000000 r2=0x00000000 r3=0x00000000
+      pc=0x00010010 sp=0x00008fd0 fp=0x00008fd4 r0=0x00000000 r1=0x00000000 r2=0x00000000 r3=0x00000000
       #0   0x00010010  registers           abort at abort.c:5 in libc
       #1   0x00020310  frame size          check_failed at check.c:40 in app
       #2   0x00020210  frame size          load at load.c:30 in app
@@ -312,7 +405,7 @@ test "show says which frame of the failed thread is blamed" with scenarios {
       #1   0x00020010  frame size          main at main.c:10 in app
       end of the stack
 
-    o/o.dump: abort, in thread 1
+    o/only_libc_aborts.dump: abort, in thread 1
 
     Modules
       0x00010000  libc, build c1: symbols match
@@ -328,15 +421,19 @@ test "show says which frame of the failed thread is blamed" with scenarios {
     """
 
   with_lists(() => {
-    expect run_on("show", "bo", "--shared system.txt --shared ours.txt") == CommandResult { stdout }
+    expect run_on(
+      "show",
+      ["load_fails_check", "only_libc_aborts"],
+      "--shared system.txt --shared ours.txt",
+    ) == CommandResult { stdout }
   })
 }
 
 test "an empty list still makes show say so" with scenarios {
   with_lists(() => {
     write_file("empty.txt", "")
-    stdout = run_on("show", "a", "").stdout + "  blamed: #0\n"
-    expect run_on("show", "a", "--shared empty.txt") == CommandResult { stdout }
+    stdout = run_on("show", ["save_aborts"]).stdout + "  blamed: #0\n"
+    expect run_on("show", ["save_aborts"], "--shared empty.txt") == CommandResult { stdout }
   })
 }
 
@@ -351,7 +448,7 @@ test "a list that's wrong or can't be read stops the run" with scenarios {
       ("o", "it's a folder"),
     ] {
       for command in ["show", "group"] {
-        expect run_on(command, "a", "--shared system.txt --shared {list}")
+        expect run_on(command, ["save_aborts"], "--shared system.txt --shared {list}")
           == failure("{list}: {message}")
       }
     }
@@ -361,24 +458,28 @@ test "a list that's wrong or can't be read stops the run" with scenarios {
 test "group puts each dump under the code that called the shared routines" with scenarios {
   stdout = """
     4 dumps: save at save.c:20 in app
-      o/a.dump: abort
+      o/save_aborts.dump: abort
         stopped: abort at abort.c:5 in libc
-      o/c.dump: bad write
+      o/later_save_copies.dump: bad write
         stopped: memcpy at memcpy.c:7 in libc
-      o/d.dump: bad read
-      o/f.dump: abort
+      o/save_itself.dump: bad read
+      o/bare_abort.dump: abort
         stopped: libc+0x10, build c2
 
     2 dumps: load at load.c:30 in app
-      o/b.dump: abort
+      o/load_fails_check.dump: abort
         stopped: abort at abort.c:5 in libc
-      o/e.dump: out of memory
+      o/load_runs_out.dump: out of memory
         stopped: operator new at new.c:50 in app
 
     """
 
   with_lists(() => {
-    expect run_on("group", "bacdef", "--shared system.txt --shared ours.txt")
+    dumps: List<Str> = [
+      "load_fails_check", "save_aborts", "later_save_copies", "save_itself", "load_runs_out",
+      "bare_abort",
+    ]
+    expect run_on("group", dumps, "--shared system.txt --shared ours.txt")
       == CommandResult { stdout }
   })
 }
@@ -387,44 +488,48 @@ test "a guess or a warning keeps a blamed dump apart" with scenarios {
   stdout = """
     2 dumps: main at main.c:10 in app
       calls may be missing: the link passes what may be save at save.c:20 in app (guess)
-      o/g.dump: bad write
+      o/link_passes_save.dump: bad write
         stopped: libc+0x110, build c2
-      o/i.dump: bad read
+      o/link_passes_save_too.dump: bad read
         stopped: libc+0x120, build c2
 
     1 dump: save at save.c:20 in app
-      o/a.dump: abort
+      o/save_aborts.dump: abort
         stopped: abort at abort.c:5 in libc
 
     1 dump (guess): save at save.c:20 in app
-      o/j.dump: bad write
+      o/scan_finds_save.dump: bad write
         stopped: libc+0x110, build c2
 
     1 dump: main at main.c:10 in app
       calls may be missing: the link passes what may be load at load.c:30 in app (guess)
-      o/h.dump: bad write
+      o/link_passes_load.dump: bad write
         stopped: libc+0x110, build c2
 
     1 dump: main at main.c:10 in app
       calls may be missing: the link passes what may be libc+0x210, build c2 (guess)
       calls may be missing: the link passes what may be save at save.c:20 in app (guess)
-      o/q.dump: bad read
+      o/link_passes_two.dump: bad read
         stopped: libc+0x110, build c2
 
     1 dump: main at main.c:10 in app
       calls may be missing: the dump lacks part of the stack
-      o/k.dump: bad write
+      o/return_missing.dump: bad write
         stopped: memcpy at memcpy.c:7 in libc
 
     1 dump: main at main.c:10 in app
       calls may be missing: a frame size leads nowhere
-      o/l.dump: bad write
+      o/return_smashed.dump: bad write
         stopped: memcpy at memcpy.c:7 in libc
 
     """
 
   with_lists(() => {
-    expect run_on("group", "ajghiqkl", "--shared system.txt") == CommandResult { stdout }
+    dumps: List<Str> = [
+      "save_aborts", "scan_finds_save", "link_passes_save", "link_passes_load",
+      "link_passes_save_too", "link_passes_two", "return_missing", "return_smashed",
+    ]
+    expect run_on("group", dumps, "--shared system.txt") == CommandResult { stdout }
   })
 }
 
@@ -432,53 +537,57 @@ test "group looks past a null call from a shared routine, and says if there's no
     with scenarios {
   stdout = """
     2 dumps (guess): save at save.c:20 in app
-      o/m.dump: bad jump
+      o/qsort_calls_null.dump: bad jump
         stopped: 0x00000000, outside every module
-      o/j.dump: bad write
+      o/scan_finds_save.dump: bad write
         stopped: libc+0x110, build c2
 
     1 dump: 0x00000000, outside every module
       caller, by scan (guess): save at save.c:20 in app
-      o/n.dump: bad jump
+      o/save_calls_null.dump: bad jump
 
     1 dump: abort at abort.c:5 in libc
       no caller outside the shared routines was found
-      o/o.dump: abort
+      o/only_libc_aborts.dump: abort
 
     1 dump: 0x00000000, outside every module
       caller, by scan (guess): qsort at qsort.c:9 in libc
       no caller outside the shared routines was found
-      o/p.dump: bad jump
+      o/only_libc_calls_null.dump: bad jump
 
     1 dump: save at save.c:20 in app
-      o/a.dump: abort
+      o/save_aborts.dump: abort
         stopped: abort at abort.c:5 in libc
 
     """
 
   with_lists(() => {
-    expect run_on("group", "nmjopa", "--shared system.txt") == CommandResult { stdout }
+    dumps: List<Str> = [
+      "save_calls_null", "qsort_calls_null", "scan_finds_save", "only_libc_aborts",
+      "only_libc_calls_null", "save_aborts",
+    ]
+    expect run_on("group", dumps, "--shared system.txt") == CommandResult { stdout }
   })
 }
 
 test "a list's names match whole, and only their own kind" with scenarios {
   stdout = """
     1 dump: save at save.c:20 in app
-      o/a.dump: abort
+      o/save_aborts.dump: abort
         stopped: abort at abort.c:5 in libc
 
     1 dump: check_failed at check.c:40 in app
-      o/b.dump: abort
+      o/load_fails_check.dump: abort
         stopped: abort at abort.c:5 in libc
 
     1 dump: memcpy at memcpy.c:7 in libc
-      o/c.dump: bad write
+      o/later_save_copies.dump: bad write
 
     1 dump: operator new at new.c:50 in app
-      o/e.dump: out of memory
+      o/load_runs_out.dump: out of memory
 
     1 dump: libc+0x10, build c2
-      o/f.dump: abort
+      o/bare_abort.dump: abort
 
     """
 
@@ -487,68 +596,61 @@ test "a list's names match whole, and only their own kind" with scenarios {
       "names.txt",
       "function abort\nfunction Memcpy\nfunction check\nfunction op*new\nmodule lib\nmodule save\n",
     )
-    expect run_on("group", "abcef", "--shared names.txt") == CommandResult { stdout }
+    dumps: List<Str> = [
+      "save_aborts", "load_fails_check", "later_save_copies", "load_runs_out", "bare_abort",
+    ]
+    expect run_on("group", dumps, "--shared names.txt") == CommandResult { stdout }
   })
 }
 
 test "without a list, no dump is blamed on a caller" with scenarios {
   stdout = """
     2 dumps: abort at abort.c:5 in libc
-      o/a.dump: abort
-      o/b.dump: abort
+      o/save_aborts.dump: abort
+      o/load_fails_check.dump: abort
 
     2 dumps: libc+0x110, build c2
-      o/g.dump: bad write
-      o/h.dump: bad write
+      o/link_passes_save.dump: bad write
+      o/link_passes_load.dump: bad write
 
     1 dump: memcpy at memcpy.c:7 in libc
-      o/c.dump: bad write
+      o/later_save_copies.dump: bad write
 
     1 dump: save at save.c:20 in app
-      o/d.dump: bad read
+      o/save_itself.dump: bad read
 
     1 dump: 0x00000000, outside every module
       caller, by scan (guess): qsort at qsort.c:9 in libc
-      o/m.dump: bad jump
+      o/qsort_calls_null.dump: bad jump
 
     1 dump: 0x00000000, outside every module
       caller, by scan (guess): save at save.c:20 in app
-      o/n.dump: bad jump
+      o/save_calls_null.dump: bad jump
 
     """
 
   with_lists(() => {
-    expect run_on("group", "abcdghmn", "") == CommandResult { stdout }
+    dumps: List<Str> = [
+      "save_aborts", "load_fails_check", "later_save_copies", "save_itself", "link_passes_save",
+      "link_passes_load", "qsort_calls_null", "save_calls_null",
+    ]
+    expect run_on("group", dumps) == CommandResult { stdout }
   })
 }
 
 // The tests below are about --fold.
 
-const recursive_app = """
-  module app a1 size 0x1000
-    function 0x0..0x100 main
-    line 0x0..0x100 main.c:10
-    frame 0x0..0x100 8 linked
-    function 0x100..0x200 value
-    line 0x100..0x200 value.c:20
-    frame 0x100..0x200 8 linked
-    function 0x200..0x300 list
-    line 0x200..0x300 list.c:30
-    frame 0x200..0x300 8 linked
-    function 0x300..0x400 emit
-    line 0x300..0x400 emit.c:40
-    frame 0x300..0x400 8 linked
-  module plug b1 size 0x1000
+// Returns a thread's statements, in which app makes these calls, outermost first, and then stops in
+// `emit`.
+fn calling(offsets: [Int]) -> Text {
+  offsets.map(offset => "call app+{offset};").join("") + "stop app+0x910;"
+}
 
-  """
+fn overflowing(offsets: [Int]) -> Text { calling(offsets) + "fault stack overflow;" }
 
-// Returns a thread in which app makes these calls, outermost first, and then stops in `emit`.
-fn calling(id: Int, offsets: [Int]) -> Text {
+fn other_thread(id: Int, offsets: [Int]) -> Text {
   top = 0xa000 - id * 0x1000
-  "thread {id} stack {top - 0x1000}..{top}\n"
-    + offsets.map(offset => "call app+{offset}\n").join("")
-    + "stop app+0x310\n"
-    + if id == 1 { "fault stack overflow\n" } else { "" }
+  "thread {id} stack {top - 0x1000}..{top};" + calling(offsets)
 }
 
 fn times(count: Size, offsets: [Int]) -> List<Int> {
@@ -557,45 +659,35 @@ fn times(count: Size, offsets: [Int]) -> List<Int> {
   all
 }
 
-// Starts with these dumps and their symbols in o/, and with a list.
-fn with_recursion(scene: fn()) {
-  dumps = [
-    (
-      "one",
-      calling(1, [0x10] + times(5, [0x110]))
-        + calling(2, [0x10, 0x110, 0x110])
-        + calling(3, times(3, [0x210]))
-        + calling(4, [0x10, 0x110, 0x120, 0x110]),
-    ),
-    ("two", calling(1, [0x10] + times(4, [0x110, 0x210]) + [0x110])),
-    ("most", calling(1, [0x10] + times(6, [0x120]) + times(3, [0x210, 0x110, 0x110, 0x110]))),
-    (
-      "long",
-      calling(1, [0x10] + times(3, List.filled_by(8, i => 0x12c - 4 * i)))
-        + calling(2, [0x10] + times(3, List.filled_by(9, i => 0x130 - 4 * i))),
-    ),
-    (
-      "warned",
-      "load plug b1 at 0x30000\nthread 1 stack 0x8000..0x9000\n"
-        + "call app+0x10\ncall plug+0x40 frame 8 linked\ncall plug+0x10 frame 0\n"
-        + "call plug+0x20 frame 8 linked\ncall plug+0x10 frame 0\n".repeat(3)
-        + "stop plug+0x30 frame 8 linked\nfault stack overflow\n",
-    ),
-  ]
-
-  var text: Text = recursive_app, stdout = "wrote app-a1.sym\n"
-  for (name, threads) in dumps {
-    text.add("dump {name}\nload app a1 at 0x20000\n{threads}")
-    stdout.add("wrote {name}.dump\n")
-  }
-
-  with_tool(() => {
-    write_file("s.txt", text)
-    write_file("shared.txt", "function emit\nfunction value\n")
-    expect run_command("make s.txt --out o") == CommandResult { stdout }
-    scene()
-  })
-}
+const recursive_dumps: List<Sketch> = [
+  Sketch(
+    "one",
+    [:app],
+    overflowing([0x10] + times(5, [0x710]))
+      + other_thread(2, [0x10, 0x710, 0x710])
+      + other_thread(3, times(3, [0x810]))
+      + other_thread(4, [0x10, 0x710, 0x720, 0x710]),
+  ),
+  Sketch("two", [:app], overflowing([0x10] + times(4, [0x710, 0x810]) + [0x710])),
+  Sketch(
+    "most",
+    [:app],
+    overflowing([0x10] + times(6, [0x720]) + times(3, [0x810, 0x710, 0x710, 0x710])),
+  ),
+  Sketch(
+    "long",
+    [:app],
+    overflowing([0x10] + times(3, List.filled_by(8, i => 0x72c - 4 * i)))
+      + other_thread(2, [0x10] + times(3, List.filled_by(9, i => 0x730 - 4 * i))),
+  ),
+  Sketch(
+    "warned",
+    [:app, :lib],
+    "call app+0x10; call lib+0x40 frame 8 linked; call lib+0x10 frame 0;"
+      + "call lib+0x20 frame 8 linked; call lib+0x10 frame 0;".repeat(3)
+      + "stop lib+0x30 frame 8 linked; fault stack overflow",
+  ),
+]
 
 test "show folds a frame that comes three times or more, in every thread" with scenarios {
   stdout = """
@@ -605,41 +697,41 @@ test "show folds a frame that comes three times or more, in every thread" with s
       0x00020000  app, build a1: symbols match
 
     Thread 1 (failed)
-      pc=0x00020310 sp=0x00008fac fp=0x00008fb0 r0=0x00000000 r1=0x00000000 r2=0x00000000 r3=0x00000000
-      #0   0x00020310  registers           emit at emit.c:40 in app
-      #1   0x00020110  frame size          value at value.c:20 in app
+      pc=0x00020910 sp=0x00008fac fp=0x00008fb0 r0=0x00000000 r1=0x00000000 r2=0x00000000 r3=0x00000000
+      #0   0x00020910  registers           emit at emit.c:40 in app
+      #1   0x00020710  frame size          value at value.c:20 in app
       ... #2 to #5 repeat #1 (5 rounds in all)
       #6   0x00020010  frame size          main at main.c:10 in app
       end of the stack
 
     Thread 2
-      pc=0x00020310 sp=0x00007fd0 fp=0x00007fd4 r0=0x00000000 r1=0x00000000 r2=0x00000000 r3=0x00000000
-      #0   0x00020310  registers           emit at emit.c:40 in app
-      #1   0x00020110  frame size          value at value.c:20 in app
-      #2   0x00020110  frame size          value at value.c:20 in app
+      pc=0x00020910 sp=0x00007fd0 fp=0x00007fd4 r0=0x00000000 r1=0x00000000 r2=0x00000000 r3=0x00000000
+      #0   0x00020910  registers           emit at emit.c:40 in app
+      #1   0x00020710  frame size          value at value.c:20 in app
+      #2   0x00020710  frame size          value at value.c:20 in app
       #3   0x00020010  frame size          main at main.c:10 in app
       end of the stack
 
     Thread 3
-      pc=0x00020310 sp=0x00006fd0 fp=0x00006fd4 r0=0x00000000 r1=0x00000000 r2=0x00000000 r3=0x00000000
-      #0   0x00020310  registers           emit at emit.c:40 in app
-      #1   0x00020210  frame size          list at list.c:30 in app
+      pc=0x00020910 sp=0x00006fd0 fp=0x00006fd4 r0=0x00000000 r1=0x00000000 r2=0x00000000 r3=0x00000000
+      #0   0x00020910  registers           emit at emit.c:40 in app
+      #1   0x00020810  frame size          list at list.c:30 in app
       ... #2 to #3 repeat #1 (3 rounds in all)
       end of the stack
 
     Thread 4
-      pc=0x00020310 sp=0x00005fc4 fp=0x00005fc8 r0=0x00000000 r1=0x00000000 r2=0x00000000 r3=0x00000000
-      #0   0x00020310  registers           emit at emit.c:40 in app
-      #1   0x00020110  frame size          value at value.c:20 in app
-      #2   0x00020120  frame size          value at value.c:20 in app
-      #3   0x00020110  frame size          value at value.c:20 in app
+      pc=0x00020910 sp=0x00005fc4 fp=0x00005fc8 r0=0x00000000 r1=0x00000000 r2=0x00000000 r3=0x00000000
+      #0   0x00020910  registers           emit at emit.c:40 in app
+      #1   0x00020710  frame size          value at value.c:20 in app
+      #2   0x00020720  frame size          value at value.c:20 in app
+      #3   0x00020710  frame size          value at value.c:20 in app
       #4   0x00020010  frame size          main at main.c:10 in app
       end of the stack
 
     """
 
-  with_recursion(() => {
-    expect run_command("show o/one.dump --symbols o --fold") == CommandResult { stdout }
+  with_dumps(recursive_dumps, () => {
+    expect run_on("show", ["one"], "--fold") == CommandResult { stdout }
   })
 }
 
@@ -651,21 +743,21 @@ test "show folds whole rounds of two frames, and prints the blamed one" with sce
       0x00020000  app, build a1: symbols match
 
     Thread 1 (failed)
-      pc=0x00020310 sp=0x00008f7c fp=0x00008f80 r0=0x00000000 r1=0x00000000 r2=0x00000000 r3=0x00000000
-      #0   0x00020310  registers           emit at emit.c:40 in app
-      #1   0x00020110  frame size          value at value.c:20 in app
-      #2   0x00020210  frame size          list at list.c:30 in app
+      pc=0x00020910 sp=0x00008f7c fp=0x00008f80 r0=0x00000000 r1=0x00000000 r2=0x00000000 r3=0x00000000
+      #0   0x00020910  registers           emit at emit.c:40 in app
+      #1   0x00020710  frame size          value at value.c:20 in app
+      #2   0x00020810  frame size          list at list.c:30 in app
       ... #3 to #8 repeat #1 to #2 (4 rounds in all)
-      #9   0x00020110  frame size          value at value.c:20 in app
+      #9   0x00020710  frame size          value at value.c:20 in app
       #10  0x00020010  frame size          main at main.c:10 in app
       end of the stack
       blamed: #2
 
     """
 
-  with_recursion(() => {
-    expect run_command("show o/two.dump --symbols o --shared shared.txt --fold")
-      == CommandResult { stdout }
+  with_dumps(recursive_dumps, () => {
+    write_file("shared.txt", "function emit\nfunction value\n")
+    expect run_on("show", ["two"], "--shared shared.txt --fold") == CommandResult { stdout }
   })
 }
 
@@ -677,22 +769,22 @@ test "show folds the round that covers the most frames" with scenarios {
       0x00020000  app, build a1: symbols match
 
     Thread 1 (failed)
-      pc=0x00020310 sp=0x00008f10 fp=0x00008f14 r0=0x00000000 r1=0x00000000 r2=0x00000000 r3=0x00000000
-      #0   0x00020310  registers           emit at emit.c:40 in app
-      #1   0x00020110  frame size          value at value.c:20 in app
-      #2   0x00020110  frame size          value at value.c:20 in app
-      #3   0x00020110  frame size          value at value.c:20 in app
-      #4   0x00020210  frame size          list at list.c:30 in app
+      pc=0x00020910 sp=0x00008f10 fp=0x00008f14 r0=0x00000000 r1=0x00000000 r2=0x00000000 r3=0x00000000
+      #0   0x00020910  registers           emit at emit.c:40 in app
+      #1   0x00020710  frame size          value at value.c:20 in app
+      #2   0x00020710  frame size          value at value.c:20 in app
+      #3   0x00020710  frame size          value at value.c:20 in app
+      #4   0x00020810  frame size          list at list.c:30 in app
       ... #5 to #12 repeat #1 to #4 (3 rounds in all)
-      #13  0x00020120  frame size          value at value.c:20 in app
+      #13  0x00020720  frame size          value at value.c:20 in app
       ... #14 to #18 repeat #13 (6 rounds in all)
       #19  0x00020010  frame size          main at main.c:10 in app
       end of the stack
 
     """
 
-  with_recursion(() => {
-    expect run_command("show o/most.dump --symbols o --fold") == CommandResult { stdout }
+  with_dumps(recursive_dumps, () => {
+    expect run_on("show", ["most"], "--fold") == CommandResult { stdout }
   })
 }
 
@@ -704,57 +796,57 @@ test "show folds a round of eight frames, but not of nine" with scenarios {
       0x00020000  app, build a1: symbols match
 
     Thread 1 (failed)
-      pc=0x00020310 sp=0x00008ec8 fp=0x00008ecc r0=0x00000000 r1=0x00000000 r2=0x00000000 r3=0x00000000
-      #0   0x00020310  registers           emit at emit.c:40 in app
-      #1   0x00020110  frame size          value at value.c:20 in app
-      #2   0x00020114  frame size          value at value.c:20 in app
-      #3   0x00020118  frame size          value at value.c:20 in app
-      #4   0x0002011c  frame size          value at value.c:20 in app
-      #5   0x00020120  frame size          value at value.c:20 in app
-      #6   0x00020124  frame size          value at value.c:20 in app
-      #7   0x00020128  frame size          value at value.c:20 in app
-      #8   0x0002012c  frame size          value at value.c:20 in app
+      pc=0x00020910 sp=0x00008ec8 fp=0x00008ecc r0=0x00000000 r1=0x00000000 r2=0x00000000 r3=0x00000000
+      #0   0x00020910  registers           emit at emit.c:40 in app
+      #1   0x00020710  frame size          value at value.c:20 in app
+      #2   0x00020714  frame size          value at value.c:20 in app
+      #3   0x00020718  frame size          value at value.c:20 in app
+      #4   0x0002071c  frame size          value at value.c:20 in app
+      #5   0x00020720  frame size          value at value.c:20 in app
+      #6   0x00020724  frame size          value at value.c:20 in app
+      #7   0x00020728  frame size          value at value.c:20 in app
+      #8   0x0002072c  frame size          value at value.c:20 in app
       ... #9 to #24 repeat #1 to #8 (3 rounds in all)
       #25  0x00020010  frame size          main at main.c:10 in app
       end of the stack
 
     Thread 2
-      pc=0x00020310 sp=0x00007ea4 fp=0x00007ea8 r0=0x00000000 r1=0x00000000 r2=0x00000000 r3=0x00000000
-      #0   0x00020310  registers           emit at emit.c:40 in app
-      #1   0x00020110  frame size          value at value.c:20 in app
-      #2   0x00020114  frame size          value at value.c:20 in app
-      #3   0x00020118  frame size          value at value.c:20 in app
-      #4   0x0002011c  frame size          value at value.c:20 in app
-      #5   0x00020120  frame size          value at value.c:20 in app
-      #6   0x00020124  frame size          value at value.c:20 in app
-      #7   0x00020128  frame size          value at value.c:20 in app
-      #8   0x0002012c  frame size          value at value.c:20 in app
-      #9   0x00020130  frame size          value at value.c:20 in app
-      #10  0x00020110  frame size          value at value.c:20 in app
-      #11  0x00020114  frame size          value at value.c:20 in app
-      #12  0x00020118  frame size          value at value.c:20 in app
-      #13  0x0002011c  frame size          value at value.c:20 in app
-      #14  0x00020120  frame size          value at value.c:20 in app
-      #15  0x00020124  frame size          value at value.c:20 in app
-      #16  0x00020128  frame size          value at value.c:20 in app
-      #17  0x0002012c  frame size          value at value.c:20 in app
-      #18  0x00020130  frame size          value at value.c:20 in app
-      #19  0x00020110  frame size          value at value.c:20 in app
-      #20  0x00020114  frame size          value at value.c:20 in app
-      #21  0x00020118  frame size          value at value.c:20 in app
-      #22  0x0002011c  frame size          value at value.c:20 in app
-      #23  0x00020120  frame size          value at value.c:20 in app
-      #24  0x00020124  frame size          value at value.c:20 in app
-      #25  0x00020128  frame size          value at value.c:20 in app
-      #26  0x0002012c  frame size          value at value.c:20 in app
-      #27  0x00020130  frame size          value at value.c:20 in app
+      pc=0x00020910 sp=0x00007ea4 fp=0x00007ea8 r0=0x00000000 r1=0x00000000 r2=0x00000000 r3=0x00000000
+      #0   0x00020910  registers           emit at emit.c:40 in app
+      #1   0x00020710  frame size          value at value.c:20 in app
+      #2   0x00020714  frame size          value at value.c:20 in app
+      #3   0x00020718  frame size          value at value.c:20 in app
+      #4   0x0002071c  frame size          value at value.c:20 in app
+      #5   0x00020720  frame size          value at value.c:20 in app
+      #6   0x00020724  frame size          value at value.c:20 in app
+      #7   0x00020728  frame size          value at value.c:20 in app
+      #8   0x0002072c  frame size          value at value.c:20 in app
+      #9   0x00020730  frame size          value at value.c:20 in app
+      #10  0x00020710  frame size          value at value.c:20 in app
+      #11  0x00020714  frame size          value at value.c:20 in app
+      #12  0x00020718  frame size          value at value.c:20 in app
+      #13  0x0002071c  frame size          value at value.c:20 in app
+      #14  0x00020720  frame size          value at value.c:20 in app
+      #15  0x00020724  frame size          value at value.c:20 in app
+      #16  0x00020728  frame size          value at value.c:20 in app
+      #17  0x0002072c  frame size          value at value.c:20 in app
+      #18  0x00020730  frame size          value at value.c:20 in app
+      #19  0x00020710  frame size          value at value.c:20 in app
+      #20  0x00020714  frame size          value at value.c:20 in app
+      #21  0x00020718  frame size          value at value.c:20 in app
+      #22  0x0002071c  frame size          value at value.c:20 in app
+      #23  0x00020720  frame size          value at value.c:20 in app
+      #24  0x00020724  frame size          value at value.c:20 in app
+      #25  0x00020728  frame size          value at value.c:20 in app
+      #26  0x0002072c  frame size          value at value.c:20 in app
+      #27  0x00020730  frame size          value at value.c:20 in app
       #28  0x00020010  frame size          main at main.c:10 in app
       end of the stack
 
     """
 
-  with_recursion(() => {
-    expect run_command("show o/long.dump --symbols o --fold") == CommandResult { stdout }
+  with_dumps(recursive_dumps, () => {
+    expect run_on("show", ["long"], "--fold") == CommandResult { stdout }
   })
 }
 
@@ -764,23 +856,23 @@ test "a frame with another warning isn't a repeat" with scenarios {
 
     Modules
       0x00020000  app, build a1: symbols match
-      0x00030000  plug, build b1: no symbols
+      0x00030000  lib, build b1: no symbols
 
     Thread 1 (failed)
       pc=0x00030030 sp=0x00008fa8 fp=0x00008fac r0=0x00000000 r1=0x00000000 r2=0x00000000 r3=0x00000000
-      #0   0x00030030  registers           plug+0x30
-      #1   0x00030010  frame link          plug+0x10
-           calls may be missing: the link passes what may be plug+0x20 (guess)
+      #0   0x00030030  registers           lib+0x30
+      #1   0x00030010  frame link          lib+0x10
+           calls may be missing: the link passes what may be lib+0x20 (guess)
       ... #2 to #3 repeat #1 (3 rounds in all)
-      #4   0x00030010  frame link          plug+0x10
-           calls may be missing: the link passes what may be plug+0x40 (guess)
+      #4   0x00030010  frame link          lib+0x10
+           calls may be missing: the link passes what may be lib+0x40 (guess)
       #5   0x00020010  frame link          main at main.c:10 in app
       end of the stack
 
     """
 
-  with_recursion(() => {
-    expect run_command("show o/warned.dump --symbols o --fold") == CommandResult { stdout }
+  with_dumps(recursive_dumps, () => {
+    expect run_on("show", ["warned"], "--fold") == CommandResult { stdout }
   })
 }
 
@@ -792,82 +884,74 @@ test "without --fold, every frame is printed" with scenarios {
       0x00020000  app, build a1: symbols match
 
     Thread 1 (failed)
-      pc=0x00020310 sp=0x00008f7c fp=0x00008f80 r0=0x00000000 r1=0x00000000 r2=0x00000000 r3=0x00000000
-      #0   0x00020310  registers           emit at emit.c:40 in app
-      #1   0x00020110  frame size          value at value.c:20 in app
-      #2   0x00020210  frame size          list at list.c:30 in app
-      #3   0x00020110  frame size          value at value.c:20 in app
-      #4   0x00020210  frame size          list at list.c:30 in app
-      #5   0x00020110  frame size          value at value.c:20 in app
-      #6   0x00020210  frame size          list at list.c:30 in app
-      #7   0x00020110  frame size          value at value.c:20 in app
-      #8   0x00020210  frame size          list at list.c:30 in app
-      #9   0x00020110  frame size          value at value.c:20 in app
+      pc=0x00020910 sp=0x00008f7c fp=0x00008f80 r0=0x00000000 r1=0x00000000 r2=0x00000000 r3=0x00000000
+      #0   0x00020910  registers           emit at emit.c:40 in app
+      #1   0x00020710  frame size          value at value.c:20 in app
+      #2   0x00020810  frame size          list at list.c:30 in app
+      #3   0x00020710  frame size          value at value.c:20 in app
+      #4   0x00020810  frame size          list at list.c:30 in app
+      #5   0x00020710  frame size          value at value.c:20 in app
+      #6   0x00020810  frame size          list at list.c:30 in app
+      #7   0x00020710  frame size          value at value.c:20 in app
+      #8   0x00020810  frame size          list at list.c:30 in app
+      #9   0x00020710  frame size          value at value.c:20 in app
       #10  0x00020010  frame size          main at main.c:10 in app
       end of the stack
 
     """
 
-  with_recursion(() => {
-    expect run_command("show o/two.dump --symbols o") == CommandResult { stdout }
-  })
+  with_dumps(recursive_dumps, () => { expect run_on("show", ["two"]) == CommandResult { stdout } })
 }
 
 test "group doesn't take --fold" with scenarios {
-  with_recursion(() => {
-    ran = run_command("group o/two.dump --symbols o --fold")
+  with_dumps(recursive_dumps, () => {
+    ran = run_on("group", ["two"], "--fold")
     expect ran.exit_code == 2 and ran.stdout == "" and ran.stderr.contains("--fold")
   })
 }
 
 // The tests below are about callers that a frame size or a link could hide.
 
-const app_and_lib = """
-  module app a1 size 0x1000
-    function 0x0..0x100 main
-    line 0x0..0x100 main.c:10
-    frame 0x0..0x100 8 linked
-    function 0x100..0x200 save
-    line 0x100..0x200 save.c:20
-    frame 0x100..0x200 8 linked
-    function 0x200..0x300 load
-    line 0x200..0x300 load.c:30
-    frame 0x200..0x300 8 linked
-    function 0x300..0x400 work
-    line 0x300..0x400 work.c:40
-    frame 0x300..0x400 4
-    function 0x400..0x500 copy
-    line 0x400..0x500 copy.c:50
-    frame 0x400..0x500 8
-  module lib b1 size 0x100
+const hiding_dumps: List<Sketch> = [
+  Sketch(
+    "wild",
+    [:app, :lib],
+    "call app+0x10; call app+0x510; stop app+0x611 frame 0; fault bad jump",
+  ),
+  Sketch(
+    "wildlib",
+    [:app, :lib],
+    "call app+0x10; call app+0x110; stop lib+0x12 frame 0; fault bad jump",
+  ),
+  Sketch("plain", [:app, :lib], "call app+0x10; call app+0x510; stop app+0x610; fault bad write"),
+  Sketch(
+    "save",
+    [:app, :lib],
+    "call app+0x10; call app+0x110; call lib+0x20 frame 0; stop lib+0x10 frame 0; fault abort",
+  ),
+  Sketch(
+    "load",
+    [:app, :lib],
+    "call app+0x10; call app+0x210; call lib+0x20 frame 0; stop lib+0x10 frame 0; fault abort",
+  ),
+  Sketch(
+    "hole",
+    [:app, :lib],
+    "call app+0x10; call app+0x110; call lib+0x20 frame 0; stop lib+0x10 frame 0;"
+      + "fault abort; omit $sp+4..$sp+8",
+  ),
+  Sketch(
+    "many",
+    [:app, :lib],
+    "call app+0x10; call app+0x110; call app+0xf10 frame 0; call lib+0x20 frame 0;"
+      + "call lib+0x20 frame 0; stop lib+0x10 frame 0; fault abort",
+  ),
+]
 
-  """
-
-// Each line has a dump's name, and its thread's statements after main's call.
-const app_and_lib_dumps = """
-  wild: call app+0x310; stop app+0x411 frame 0; fault bad jump
-  wildlib: call app+0x110; stop lib+0x12 frame 0; fault bad jump
-  plain: call app+0x310; stop app+0x410; fault bad write
-  save: call app+0x110; call lib+0x20 frame 0; stop lib+0x10 frame 0; fault abort
-  load: call app+0x210; call lib+0x20 frame 0; stop lib+0x10 frame 0; fault abort
-  hole: call app+0x110; call lib+0x20 frame 0; stop lib+0x10 frame 0; fault abort; omit $sp+4..$sp+8
-  many: call app+0x110; call app+0x810 frame 0; call lib+0x20 frame 0; call lib+0x20 frame 0; stop lib+0x10 frame 0; fault abort
-  """
-
-// Starts with those dumps and their symbols in o/, and with a list.
+// Starts with those dumps, and with a list.
 fn with_hidden_callers(scene: fn()) {
-  var text: Text = app_and_lib, stdout = "wrote app-a1.sym\n"
-  for row in app_and_lib_dumps.lines() {
-    (name, some(lines)) = row.cut(':') else panic("a row has a colon")
-    text.add("dump {name}\nload app a1 at 0x20000\nload lib b1 at 0x30000\n")
-    text.add("thread 1 stack 0x8000..0x9000\ncall app+0x10\n{lines.replace(";", "\n")}\n")
-    stdout.add("wrote {name}.dump\n")
-  }
-
-  with_tool(() => {
-    write_file("s.txt", text)
+  with_dumps(hiding_dumps, () => {
     write_file("shared.txt", "module lib\nfunction copy\n")
-    expect run_command("make s.txt --out o") == CommandResult { stdout }
     scene()
   })
 }
@@ -881,9 +965,9 @@ test "show scans for the caller of a wild jump into a module" with scenarios {
       0x00030000  lib, build b1: no symbols
 
     Thread 1 (failed)
-      pc=0x00020411 sp=0x00008fe8 fp=0x00008ff8 r0=0x00000000 r1=0x00000000 r2=0x00000000 r3=0x00000000
-      #0   0x00020411  registers           copy at copy.c:50 in app
-      #1   0x00020310  scan (guess)        work at work.c:40 in app
+      pc=0x00020611 sp=0x00008fe8 fp=0x00008ff8 r0=0x00000000 r1=0x00000000 r2=0x00000000 r3=0x00000000
+      #0   0x00020611  registers           copy at copy.c:50 in app
+      #1   0x00020510  scan (guess)        work at work.c:40 in app
       #2   0x00020010  frame size (guess)  main at main.c:10 in app
       end of the stack
       blamed: #1
@@ -905,8 +989,7 @@ test "show scans for the caller of a wild jump into a module" with scenarios {
     """
 
   with_hidden_callers(() => {
-    expect run_command("show o/wild.dump o/wildlib.dump --symbols o --shared shared.txt")
-      == CommandResult { stdout }
+    expect run_on("show", ["wild", "wildlib"], "--shared shared.txt") == CommandResult { stdout }
   })
 }
 
@@ -927,9 +1010,8 @@ test "a wild jump into a shared routine is blamed on its caller, as a guess" wit
     """
 
   with_hidden_callers(() => {
-    expect run_command(
-      "group o/wild.dump o/plain.dump o/wildlib.dump --symbols o --shared shared.txt"
-    ) == CommandResult { stdout }
+    expect run_on("group", ["wild", "plain", "wildlib"], "--shared shared.txt")
+      == CommandResult { stdout }
   })
 }
 
@@ -942,7 +1024,7 @@ test "a wild jump has the place that it landed in" with scenarios {
     """
 
   with_hidden_callers(() => {
-    expect run_command("group o/wild.dump o/plain.dump --symbols o") == CommandResult { stdout }
+    expect run_on("group", ["wild", "plain"]) == CommandResult { stdout }
   })
 }
 
@@ -986,7 +1068,7 @@ test "show names every call that a link passes, after any missing memory" with s
       pc=0x00030010 sp=0x00008fd8 fp=0x00008fec r0=0x00000000 r1=0x00000000 r2=0x00000000 r3=0x00000000
       #0   0x00030010  registers           lib+0x10
            calls may be missing: the link passes what may be lib+0x20 (guess)
-           calls may be missing: the link passes what may be app+0x810 (guess)
+           calls may be missing: the link passes what may be app+0xf10 (guess)
            calls may be missing: the link passes what may be save at save.c:20 in app (guess)
       #1   0x00020010  frame link          main at main.c:10 in app
       end of the stack
@@ -994,8 +1076,7 @@ test "show names every call that a link passes, after any missing memory" with s
     """
 
   with_hidden_callers(() => {
-    expect run_command("show o/save.dump o/hole.dump o/many.dump --symbols o")
-      == CommandResult { stdout }
+    expect run_on("show", ["save", "hole", "many"]) == CommandResult { stdout }
   })
 }
 
@@ -1022,7 +1103,7 @@ test "dumps whose links pass different calls, or missing memory, are kept apart"
     """
 
   with_hidden_callers(() => {
-    expect run_command("group o/save.dump o/load.dump o/hole.dump --symbols o --shared shared.txt")
+    expect run_on("group", ["save", "load", "hole"], "--shared shared.txt")
       == CommandResult { stdout }
   })
 }
