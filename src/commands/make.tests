@@ -28,6 +28,24 @@ test "make writes nothing if the scenario has a mistake" with scenarios {
   })
 }
 
+test "make needs a frame size for each call, from the module or the statement" with scenarios {
+  text = """
+    module app a1 size 0x100
+      function 0x0..0x100 main
+    dump d
+      load app a1 at 0x20000
+      thread 1 stack 0x8000..0x9000
+        stop app+0x10
+        fault abort
+    """
+
+  with_tool(() => {
+    write_file("bad.txt", text)
+    expect run_command("make bad.txt --out bad")
+      == failure("bad.txt: line 6: no frame size is known here, so add `frame SIZE`")
+  })
+}
+
 test "make doesn't write over its scenario" with scenarios {
   with_tool(() => {
     write_file("app-a1.sym", two_modules)
