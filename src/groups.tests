@@ -38,8 +38,7 @@ fn grouped_scenario(text: Str, list: Str? = none) -> Text {
 }
 
 fn crashes_of(made: scenario.Scenario, list: Str?) -> List<Crash> {
-  var library = Library.new()
-  for symbols in made.symbols { library.add(symbols) }
+  library = samples.library_of(made)
   shared = list.map(listed => samples.listed(listed))
   made.dumps.map((name, each) => crash_of(name, each, library, shared))
 }

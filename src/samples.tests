@@ -48,9 +48,13 @@ pub fn sample(lines: Str) -> Sample { from_scenario(modules + dump_text("d", lin
 // Takes the scenario's first dump, and all of its symbols.
 pub fn from_scenario(text: Str) -> Sample {
   made = scenario.parse(text)
+  Sample { dump: made.dumps.values()[0], library: library_of(made) }
+}
+
+pub fn library_of(made: scenario.Scenario) -> Library {
   var library = Library.new()
   for symbols in made.symbols { library.add(symbols) }
-  Sample { dump: made.dumps.values()[0], library }
+  library
 }
 
 pub fn listed(text: Str) -> Routines {

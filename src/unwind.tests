@@ -137,7 +137,7 @@ test "an address in no function doesn't hide a likelier call that a link skips" 
     == "20010 registers, (past 10710), (past 10210), main frame_link, end"
 }
 
-// NOTES.md has an open question about this.
+// This is one of README.md's caveats.
 test "a call from outside every module looks like data to a link that passes it" {
   expect walked("call app+0x110; call 0x50000 frame 8 linked; stop codec+0x10 frame 8")
     == "20010 registers, main frame_link, end"
