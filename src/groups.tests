@@ -321,6 +321,38 @@ test "dumps share a group if their warnings are printed alike, though their plac
     """)
 }
 
+test "a stop outside every module goes by the place that its scan passed, not by its wording" {
+  lines = "line 0x700..0x720 a\tb:1\nline 0x720..0x740 a\u{1}b:1\n"
+  var text = samples.modules.replace("module codec", lines + "module codec")
+
+  // The first two are blamed, and their scans pass the same calls as the last two's.
+  for stop in ["codec+0", "0"] {
+    for call in ["0x710", "0x720"] {
+      thread = "call app+0x110; call app+{call} frame 8; stop {stop} frame 0; register fp 0"
+      text.add(samples.dump_text("{stop.trim_suffix("+0")}-{call}", thread))
+    }
+  }
+
+  expect grouped_scenario(text, "module codec") == """
+    2 dumps (guess): main at main.c:10 in app
+      calls may be missing: the scan passes what may be a\u{fffd}b:1 in app (guess)
+      codec-0x710: bad read
+        stopped: codec+0x0, build c1
+      codec-0x720: bad read
+        stopped: codec+0x0, build c1
+
+    1 dump: 0x00000000, outside every module
+      calls may be missing: the scan passes what may be a\u{fffd}b:1 in app (guess)
+      caller, by scan (guess): main at main.c:10 in app
+      0-0x710: bad read
+
+    1 dump: 0x00000000, outside every module
+      calls may be missing: the scan passes what may be a\u{fffd}b:1 in app (guess)
+      caller, by scan (guess): main at main.c:10 in app
+      0-0x720: bad read
+    """
+}
+
 test "a long name doesn't cost memory again for each warning" {
   count = 300
   long = "ab".repeat(25_000)

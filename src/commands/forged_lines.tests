@@ -1,7 +1,7 @@
 // No name in a file or on the command line can forge a line, or control the terminal.
 import server/scenarios { run_command, write_file }
 import /src/dump { Dump }
-import /src/main { saved, with_sample }
+import /src/main { failure, saved, with_sample }
 import /src/symbols
 
 test "text in a dump can't forge a line" with scenarios {
@@ -32,5 +32,11 @@ test "a symbol folder's name can't forge a line" with scenarios {
     write_file("a\nb/notes.txt", "")
     expect run_command("group out/one.dump -s 'a\nb'").stderr
       == "crashdump: a\\x0ab has no .sym files\n"
+  })
+}
+
+test "a skipped file's name can't pass for a structured record" with scenarios {
+  with_sample(() => {
+    expect run_command(`show '{"a'`) == failure(`skipped \x7b"a: no such file or folder`)
   })
 }
