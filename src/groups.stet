@@ -89,9 +89,9 @@ fn own_site(dump: Dump, library: Library) -> Site {
     result.lacks_memory == (any gap in calls[0].gaps { gap is :missing_memory(_) })
       and match result.passed_call {
         some(passed) => any gap in calls[0].gaps {
-          gap is :scanned_past(call) and passed == place.of(dump, library, call)
+          gap is :scan_passes(call) and passed == place.of(dump, library, call)
         }
-        none => every gap in calls[0].gaps { gap is not :scanned_past(_) }
+        none => every gap in calls[0].gaps { gap is not :scan_passes(_) }
       }
   }
 
@@ -105,7 +105,7 @@ fn own_site(dump: Dump, library: Library) -> Site {
 
     gaps = trace.calls[0].gaps
     site.lacks_memory = gaps.any(gap => gap is :missing_memory(_))
-    if gaps.first_where(gap => gap is :scanned_past(_)) is some(:scanned_past(call)) {
+    if gaps.first_where(gap => gap is :scan_passes(_)) is some(:scan_passes(call)) {
       site.passed_call = place.of(dump, library, call)
     }
   }
@@ -244,7 +244,7 @@ fn Group.write(self, add_line: fn(Str)) {
   mark = if @site.is_guess { " (guess)" } else { "" }
   add_line("{@crashes.size.with_noun("dump", "dumps")}{mark}: {@site.place.text_with_build()}")
   for each in @site.warnings { add_line(warning_line(each)) }
-  if @site.lacks_memory { add_line(warning_line(:lacks_memory)) }
+  if @site.lacks_memory { add_line(warning_line(:missing_memory)) }
   if @site.passed_call is some(call) { add_line(warning_line(:scan_passes(call))) }
   if @site.guessed_caller is some(caller) {
     add_line("  caller, by scan (guess): {caller.text_with_build()}")

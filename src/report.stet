@@ -179,7 +179,7 @@ fn gap_text(gap: Gap, dump: Dump, library: Library) -> Text {
     :outside_stack => "the frame size leads out of the stack"
     :missing_memory(address) => "the dump lacks the stack word at {word_text(address)}"
     :not_code(slot, value) => "{word_text(value)}, at {word_text(slot)}, isn't a return address"
-    :passed_over(call) => "the link passes what may be {place.of(dump, library, call)} (guess)"
-    :scanned_past(call) => "the scan passes what may be {place.of(dump, library, call)} (guess)"
+    :link_passes(call) => "the link passes what may be {place.of(dump, library, call)} (guess)"
+    :scan_passes(call) => "the scan passes what may be {place.of(dump, library, call)} (guess)"
   }
 }

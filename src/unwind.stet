@@ -15,13 +15,15 @@ pub type Method = registers | frame_size | frame_link | scan
 // in memory that's missing. A frame is a guess if it, or any frame on the way to it, was scanned.
 pub data Frame { address: Word, sp: Boundary, fp: Word?, found_by: Method, is_guess: Bool }
 
-// A reason that calls may be missing between a frame and the next one that was found.
+// A reason that calls may be missing between a frame and the next one that was found. It's what
+// README.md calls a frame's warning, and its addresses only mean something in this one dump. To be
+// compared with another dump's, it's turned into a `warning.Warning`.
 pub type Gap =
   | outside_stack  // the frame size leads out of the thread's stack
   | missing_memory(Word)  // a return address may be here, but the dump doesn't have it
   | not_code(slot: Word, value: Word)  // what should be the return address isn't one
-  | passed_over(Word)  // a frame link led past a possible return address for this call
-  | scanned_past(Word)  // a scan passed one, because this call is in none of its module's functions
+  | link_passes(Word)  // a frame link led past a possible return address for this call
+  | scan_passes(Word)  // a scan passed one, because this call is in none of its module's functions
 
 // A frame, and the trouble that there was in finding its caller.
 pub data Call { frame: Frame, gaps: List<Gap> }
@@ -164,7 +166,7 @@ fn Walker.follow_link(self, frame: Frame, floor: Boundary, fp: Word?, gaps: [Gap
   // A function that saves no link leaves fp alone, so this link may belong to an older frame. The
   // frame that it leads to won't be marked as a guess, so even an unlikely call is reported.
   passed = @cross(floor, link)
-  named = passed.calls.map(call => Gap.passed_over(call))
+  named = passed.calls.map(call => Gap.link_passes(call))
   Step { outcome, gaps: with_missing(gaps, passed.first_missing) + named }
 }
 
@@ -174,7 +176,7 @@ fn Walker.scan(self, frame: Frame, floor: Boundary, fp: Word?, gaps: [Gap]) -> S
 
   found = @search(floor, @stack.end)
   var all_gaps = with_missing(gaps, found.first_missing)
-  if found.first_unlikely is some(call) { all_gaps.push(:scanned_past(call)) }
+  if found.first_unlikely is some(call) { all_gaps.push(:scan_passes(call)) }
 
   (slot, call) = found.candidate else return Step { outcome: :lost, gaps: all_gaps }
   Step { outcome: frame.called_from(call, slot, fp, :scan), gaps: all_gaps }

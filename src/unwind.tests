@@ -23,8 +23,8 @@ fn gap_text(gap: Gap) -> Text {
     :outside_stack => "(outside)"
     :missing_memory(at) => "(missing {at.hex(1)})"
     :not_code(slot, value) => "({value.hex(1)} at {slot.hex(1)})"
-    :passed_over(call) => "(past {call.hex(1)})"
-    :scanned_past(call) => "(scanned past {call.hex(1)})"
+    :link_passes(call) => "(past {call.hex(1)})"
+    :scan_passes(call) => "(scanned past {call.hex(1)})"
   }
 }
 
@@ -323,7 +323,7 @@ test "a real call that a link skips is named, unless the dump is said to lack me
 
     end = if caller is some(found) { try real.find(found.address) } else { real.size }
     for skipped in real[1 + (try real.find(call.frame.address))..end] {
-      expect call.gaps.any(gap => gap is :missing_memory(_) or gap == :passed_over(skipped))
+      expect call.gaps.any(gap => gap is :missing_memory(_) or gap == :link_passes(skipped))
     }
   }
 }

@@ -80,10 +80,10 @@ spec fn Walker.may_cross(self, frame: Frame, slot: Int, gaps: [Gap]) -> Bool {
 
   if not @has_call(slot) { return true }
   if @good_link(frame) is none {
-    return any gap in gaps { gap is :scanned_past(_) }
+    return any gap in gaps { gap is :scan_passes(_) }
   }
 
-  any gap in gaps { gap is :passed_over(call) and call + 4 == value }
+  any gap in gaps { gap is :link_passes(call) and call + 4 == value }
 }
 
 spec fn Walker.is_true_gap(self, frame: Frame, end: Int, gap: Gap) -> Bool {
@@ -92,8 +92,8 @@ spec fn Walker.is_true_gap(self, frame: Frame, end: Int, gap: Gap) -> Bool {
   start = @fallback_floor(frame)
   match gap {
     :missing_memory(at) => start <= at < end and @word_at(at) is none
-    :passed_over(call) => @good_link(frame) is not none and @has_call_between(start, end, call)
-    :scanned_past(call) => @good_link(frame) is none and @has_call_between(start, end, call)
+    :link_passes(call) => @good_link(frame) is not none and @has_call_between(start, end, call)
+    :scan_passes(call) => @good_link(frame) is none and @has_call_between(start, end, call)
     :outside_stack | :not_code(_, _) => false
   }
 }
@@ -104,7 +104,7 @@ spec fn Walker.explains(self, gap: Gap, slot: Int) -> Bool {
     :outside_stack => not @is_in_stack(slot)
     :missing_memory(at) => @is_in_stack(slot) and at == slot and @word_at(slot) is none
     :not_code(at, value) => @is_in_stack(slot) and at == slot and @word_at(slot) == value
-    :passed_over(_) | :scanned_past(_) => false
+    :link_passes(_) | :scan_passes(_) => false
   }
 }
 

@@ -7,21 +7,23 @@ import ./library { Library }
 import ./place { Place }
 import ./unwind { Gap }
 
-// Warnings are the same if they're printed alike. So unlike a report's, they have no stack address.
-pub type Warning = lacks_memory | link_passes(Place) | scan_passes(Place) | leads_nowhere
+// A `Gap` in terms that different dumps can share, which README.md calls a group's warning. It has
+// a place instead of a call's address, has no stack address, and doesn't say why a frame size led
+// nowhere.
+pub type Warning = missing_memory | link_passes(Place) | scan_passes(Place) | leads_nowhere
 
 pub fn of(dump: Dump, library: Library, gap: Gap) -> Warning {
   match gap {
-    :missing_memory(_) => :lacks_memory
-    :passed_over(call) => :link_passes(place.of(dump, library, call))
-    :scanned_past(call) => :scan_passes(place.of(dump, library, call))
+    :missing_memory(_) => :missing_memory
+    :link_passes(call) => :link_passes(place.of(dump, library, call))
+    :scan_passes(call) => :scan_passes(place.of(dump, library, call))
     :outside_stack | :not_code(_, _) => :leads_nowhere
   }
 }
 
 pub fn Warning.wording(self) -> Text {
   printf.replace_control_chars(match self {
-    :lacks_memory => "the dump lacks part of the stack"
+    :missing_memory => "the dump lacks part of the stack"
     :link_passes(call) => "the link passes what may be {call.text_with_build()} (guess)"
     :scan_passes(call) => "the scan passes what may be {call.text_with_build()} (guess)"
     :leads_nowhere => "a frame size leads nowhere"
