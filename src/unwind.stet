@@ -37,6 +37,10 @@ data Step { outcome: Outcome, gaps: List<Gap> = [] }
 // What a word of the stack says, if it's taken as a return address.
 type Slot = call_at(Word) | outermost | unusable(Gap)
 
+// The return addresses that a search stops at. A possible one comes right after an instruction in a
+// module. For a plausible one, that's also in a function if the module has symbols.
+type Wanted = possible | plausible
+
 // `candidate` is a slot and the call that it would return from. `first_missing` is the first word
 // on the way there that the dump doesn't hold. `first_unlikely` is the first call that was passed
 // only because no function covers it.
@@ -174,7 +178,7 @@ fn Walker.scan(self, frame: Frame, floor: Boundary, fp: Word?, gaps: [Gap]) -> S
   proved require @falls_back_with(frame, floor, fp, gaps) and @good_link(frame) is none
   claim @is_right_step(Call { frame, gaps: result.gaps }, result.outcome)
 
-  found = @search(floor, @stack.end)
+  found = @search(floor, @stack.end, :plausible)
   var all_gaps = with_missing(gaps, found.first_missing)
   if found.first_unlikely is some(call) { all_gaps.push(:scan_passes(call)) }
 
@@ -202,59 +206,42 @@ fn Walker.floor(self, frame: Frame) -> Boundary {
   if @stack.start <= frame.sp <= @stack.end { frame.sp } else { @stack.start }
 }
 
-// Looks at all the aligned words from `start` up to `end`.
+// Gathers every possible call from `start` up to `end`.
 fn Walker.cross(self, start: Boundary, end: Word) -> Crossing {
   claim terminates
   claim every at in start..end - 3 { @is_noted(at, result.calls, result.first_missing) }
   claim every call in result.calls { @has_call_between(start, end, call) }
   claim if result.first_missing is some(at) { start <= at < end and @word_at(at) is none }
 
-  var slot: Int = start.round_up(word_size)
-  var calls = Set<Word>(), first_missing: Word? = none
-  while slot <= end - word_size {
-    invariant slot % 4 == 0 and slot >= start
-    invariant if first_missing is some(missing) {
-      start <= missing < min(slot, end) and @word_at(missing) is none
-    }
-
+  var next = start, calls = Set<Word>(), first_missing: Word? = none
+  loop {
+    decreases machine.address_space_size - next
+    invariant next >= start
+    invariant if first_missing is some(at) { start <= at < min(next, end) and @word_at(at) is none }
     invariant every call in calls { @has_call_between(start, end, call) }
-    invariant every at in start..slot { @is_noted(at, calls.keys(), first_missing) }
+    invariant every at in start..next { @is_noted(at, calls.keys(), first_missing) }
 
-    if @dump.memory.word(slot) is some(value) {
-      call = value - word_size
-      if @instruction_at(call) is not none { calls.add(call) }
-      slot += word_size
-    } else {
-      first_missing = first_missing else slot
-      slot = @slot_after_hole(slot) else break
-    }
-  }
-
-  Crossing { calls: calls.into_list(), first_missing }
-}
-
-spec fn Walker.is_noted(self, slot: Int, calls: [Word], first_missing: Word?) -> Bool {
-  if slot % 4 != 0 or not 0 <= slot < machine.address_space_size { return true }
-
-  match @dump.memory.word(slot) {
-    some(value) => not @has_call(slot) or any call in calls { call + 4 == value }
-    none => first_missing is some(missing) and missing <= slot
+    found = @search(next, end, :possible)
+    first_missing = first_missing else found.first_missing
+    (slot, call) = found.candidate else return Crossing { calls: calls.into_list(), first_missing }
+    calls.add(call)
+    next = slot + word_size
   }
 }
 
-// Looks through the aligned words from `start` up to `end` for the first plausible return address.
-// If its module has symbols, the call has to be in a function.
-fn Walker.search(self, start: Boundary, end: Boundary) -> Search {
+// Steps over the aligned words and the holes from `start` up to `end`, to the first return address
+// that's wanted.
+fn Walker.search(self, start: Boundary, end: Boundary, wanted: Wanted) -> Search {
   claim terminates
   claim if result.candidate is some((slot, call)) {
     start <= slot <= end - 4
       and @dump.memory.word(slot) == call + 4
       and slot % 4 == 0
-      and @has_plausible_call(slot)
+      and @has_wanted_call(slot, wanted)
   }
 
   claim every at in start..(result.candidate?.0 else end - 3) {
-    @is_rightly_passed(at, result.first_missing, result.first_unlikely)
+    @is_rightly_passed(at, wanted, result.first_missing, result.first_unlikely)
   }
 
   claim if result.first_missing is some(at) {
@@ -274,12 +261,14 @@ fn Walker.search(self, start: Boundary, end: Boundary) -> Search {
     }
 
     invariant if first_unlikely is some(call) { @has_call_between(start, min(slot, end), call) }
-    invariant every at in start..slot { @is_rightly_passed(at, first_missing, first_unlikely) }
+    invariant every at in start..slot {
+      @is_rightly_passed(at, wanted, first_missing, first_unlikely)
+    }
 
     if @dump.memory.word(slot) is some(value) {
       call = value - word_size
       if @instruction_at(call) is some(location) {
-        if not location.has_symbols() or location.function() is not none {
+        if wanted is :possible or not location.has_symbols() or location.function() is not none {
           return Search { candidate: (slot, call), first_missing, first_unlikely }
         }
 
@@ -294,22 +283,6 @@ fn Walker.search(self, start: Boundary, end: Boundary) -> Search {
   }
 
   Search { candidate: none, first_missing, first_unlikely }
-}
-
-// A search passes nothing that's plausible, and no hole or unlikely call unless it reports that one
-// or an earlier one.
-spec fn Walker.is_rightly_passed(
-  self,
-  slot: Int,
-  first_missing: Word?,
-  first_unlikely: Word?,
-) -> Bool {
-  if slot % 4 != 0 or not 0 <= slot < machine.address_space_size { return true }
-
-  match @dump.memory.word(slot) {
-    some(_) => not @has_plausible_call(slot) and (first_unlikely is not none or not @has_call(slot))
-    none => first_missing is some(missing) and missing <= slot
-  }
 }
 
 // A hole can be gigabytes long, so it's crossed in one jump. Returns none if the dump holds no

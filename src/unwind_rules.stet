@@ -86,6 +86,34 @@ spec fn Walker.may_cross(self, frame: Frame, slot: Int, gaps: [Gap]) -> Bool {
   any gap in gaps { gap is :link_passes(call) and call + 4 == value }
 }
 
+// A link notes each possible call that it passes, and each missing word or an earlier one.
+spec fn Walker.is_noted(self, slot: Int, calls: [Word], first_missing: Word?) -> Bool {
+  if slot % 4 != 0 or not 0 <= slot < machine.address_space_size { return true }
+
+  match @dump.memory.word(slot) {
+    some(value) => not @has_call(slot) or any call in calls { call + 4 == value }
+    none => first_missing is some(missing) and missing <= slot
+  }
+}
+
+// A search passes nothing that's wanted, and no hole or unlikely call unless it reports that one or
+// an earlier one.
+spec fn Walker.is_rightly_passed(
+  self,
+  slot: Int,
+  wanted: Wanted,
+  first_missing: Word?,
+  first_unlikely: Word?,
+) -> Bool {
+  if slot % 4 != 0 or not 0 <= slot < machine.address_space_size { return true }
+
+  match @dump.memory.word(slot) {
+    some(_) =>
+      not @has_wanted_call(slot, wanted) and (first_unlikely is not none or not @has_call(slot))
+    none => first_missing is some(missing) and missing <= slot
+  }
+}
+
 spec fn Walker.is_true_gap(self, frame: Frame, end: Int, gap: Gap) -> Bool {
   if @slot_by_size(frame) is some(slot) and @explains(gap, slot) { return true }
 
@@ -179,6 +207,13 @@ spec fn Walker.has_plausible_call(self, slot: Int) -> Bool {
     and value % 4 == 0
     and @library.locate(@dump.modules, value - 4) is some(location)
     and (not @library.has(location.module.build) or location.function() is not none)
+}
+
+spec fn Walker.has_wanted_call(self, slot: Int, wanted: Wanted) -> Bool {
+  match wanted {
+    :possible => @has_call(slot)
+    :plausible => @has_plausible_call(slot)
+  }
 }
 
 spec fn Walker.has_nothing_plausible(self, start: Int, end: Int) -> Bool {
