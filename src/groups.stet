@@ -260,4 +260,4 @@ fn Group.write(self, add_line: fn(Str)) {
   }
 }
 
-fn warning_line(each: Warning) -> Text { "  calls may be missing: {each.wording()}" }
+fn warning_line(each: Warning) -> Text { warning.line("  ", each.wording()) }

@@ -3,10 +3,10 @@ must only panic explicitly
 
 import cli
 import io
-import printf
 import system
 import ./groups
 import ./inputs { Inputs }
+import ./output { print_line }
 import ./report
 import ./routines { Routines }
 import ./scenario/scenario
@@ -119,9 +119,6 @@ fn without_repeats(files: [cli.File]) -> List<cli.File> {
 
   firsts
 }
-
-// A name in a dump or a symbol file mustn't be able to forge a line, or control the terminal.
-fn print_line(line: Str) { Console.print(printf.replace_control_chars(line)) }
 
 fn complain(message: Str) { io.print_error("crashdump: {system.unquoted_line(message)}") }
 

@@ -1,6 +1,5 @@
 // Describes one dump: why it failed, its modules, and each thread's calls. Names from the files
 // appear as they are, so a line has to be made safe before it goes to a terminal.
-import printf
 import ./blame
 import ./dump { Dump, Module, Registers }
 import ./fold { Run }
@@ -9,6 +8,7 @@ import ./machine { word_text }
 import ./place
 import ./routines { Routines }
 import ./unwind { Call, Frame, Gap, Method, Trace }
+import ./warning
 
 pub data Options { shared: Routines? = none, folds: Bool = false }
 
@@ -75,7 +75,7 @@ fn write_thread(dump: Dump, library: Library, options: Options, index: Size, add
 fn write_call(dump: Dump, library: Library, number: Int, call: Call, add_line: fn(Str)) {
   add_line(frame_line(number, call.frame, "{place.of(dump, library, call.frame.address)}"))
   for gap in call.gaps {
-    add_line("       calls may be missing: {gap_text(gap, dump, library)}")
+    add_line(warning.line("       ", warning.gap_text(dump, library, gap)))
   }
 }
 
@@ -92,7 +92,8 @@ fn folded(dump: Dump, library: Library, calls: [Call]) -> List<Run> {
         and calls[i].frame.is_guess == shown.frame.is_guess
         and calls[i].gaps.size == shown.gaps.size
         and every j, gap in calls[i].gaps {
-          printed_gap(dump, library, gap) == printed_gap(dump, library, shown.gaps[j])
+          warning.gap_wording(dump, library, gap)
+            == warning.gap_wording(dump, library, shown.gaps[j])
         }
     }
   }
@@ -120,16 +121,13 @@ fn are_printed_alike(dump: Dump, library: Library, a: [Gap], b: [Gap]) -> Bool {
   if a.size != b.size { return false }
 
   for i, gap in a {
-    if gap != b[i] and printed_gap(dump, library, gap) != printed_gap(dump, library, b[i]) {
+    if gap != b[i]
+        and warning.gap_wording(dump, library, gap) != warning.gap_wording(dump, library, b[i]) {
       return false
     }
   }
 
   true
-}
-
-fn printed_gap(dump: Dump, library: Library, gap: Gap) -> Text {
-  printf.replace_control_chars(gap_text(gap, dump, library))
 }
 
 fn fold_line(run: Run) -> Text {
@@ -172,14 +170,4 @@ claim every method: Method, is_guess: Bool {
     :frame_link => "frame link"
     :scan => "scan"
   })
-}
-
-fn gap_text(gap: Gap, dump: Dump, library: Library) -> Text {
-  match gap {
-    :outside_stack => "the frame size leads out of the stack"
-    :missing_memory(address) => "the dump lacks the stack word at {word_text(address)}"
-    :not_code(slot, value) => "{word_text(value)}, at {word_text(slot)}, isn't a return address"
-    :link_passes(call) => "the link passes what may be {place.of(dump, library, call)} (guess)"
-    :scan_passes(call) => "the scan passes what may be {place.of(dump, library, call)} (guess)"
-  }
 }

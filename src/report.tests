@@ -158,7 +158,7 @@ test "every frame and gap of a walk is printed, and so is how it ended" (
 
     for index, gap in call.gaps {
       expect printed[next + 1 + index].trim()
-        == "calls may be missing: {gap_text(gap, made.dump, made.library)}"
+        == "calls may be missing: {warning.gap_text(made.dump, made.library, gap)}"
     }
 
     next += 1 + call.gaps.size

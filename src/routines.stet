@@ -1,5 +1,5 @@
 // The shared routines, such as abort, that many unrelated bugs pass through.
-import printf
+import ./output { as_printed }
 import ./place { Place }
 import ./scenario/statement
 import ./symbols { Name }
@@ -40,13 +40,11 @@ pub fn Routines.has(self, at: Place) -> Bool {
   }
 }
 
+// A name that's copied from a report has to match, even if it had a control character.
 fn Routines.has_either(self, module_name: Str, function: Name?) -> Bool {
   @modules.has(as_printed(module_name))
     or (function is some(name) and @functions.has(as_printed(name)))
 }
-
-// A name that's copied from a report has to match, even if it had a control character.
-fn as_printed(name: Str) -> Text { printf.replace_control_chars(name) }
 
 fn Patterns.add(edit self, pattern: [u8]) {
   claim every name: List<u8> {

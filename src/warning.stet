@@ -1,9 +1,11 @@
-// The warnings of a blamed dump. A small dump can have thousands that each repeat a long name, so
-// their text is never kept. They hold places, which share their names.
-import printf
+// Words every warning, both a frame's and a group's, and says which are worded alike. A small dump
+// can have thousands that each repeat a long name, so their text is never kept. They hold places,
+// which share their names.
 import siphash
 import ./dump { Dump }
 import ./library { Library }
+import ./machine { word_text }
+import ./output { as_printed }
 import ./place { Place }
 import ./unwind { Gap }
 
@@ -21,14 +23,34 @@ pub fn of(dump: Dump, library: Library, gap: Gap) -> Warning {
   }
 }
 
+pub fn line(indent: Str, text: Str) -> Text { "{indent}calls may be missing: {text}" }
+
+// What a report says of a gap. Like the rest of a report, it has its names as they are.
+pub fn gap_text(dump: Dump, library: Library, gap: Gap) -> Text {
+  match gap {
+    :outside_stack => "the frame size leads out of the stack"
+    :missing_memory(address) => "the dump lacks the stack word at {word_text(address)}"
+    :not_code(slot, value) => "{word_text(value)}, at {word_text(slot)}, isn't a return address"
+    :link_passes(call) => passing("link", place.of(dump, library, call).text())
+    :scan_passes(call) => passing("scan", place.of(dump, library, call).text())
+  }
+}
+
+// Here and below, a wording is the text as it's printed.
+pub fn gap_wording(dump: Dump, library: Library, gap: Gap) -> Text {
+  as_printed(gap_text(dump, library, gap))
+}
+
 pub fn Warning.wording(self) -> Text {
-  printf.replace_control_chars(match self {
+  as_printed(match self {
     :missing_memory => "the dump lacks part of the stack"
-    :link_passes(call) => "the link passes what may be {call.text_with_build()} (guess)"
-    :scan_passes(call) => "the scan passes what may be {call.text_with_build()} (guess)"
+    :link_passes(call) => passing("link", call.text_with_build())
+    :scan_passes(call) => passing("scan", call.text_with_build())
     :leads_nowhere => "a frame size leads nowhere"
   })
 }
+
+fn passing(method: Str, call: Str) -> Text { "the {method} passes what may be {call} (guess)" }
 
 pub fn without_repeats(warnings: [Warning]) -> List<Warning> {
   claim result.is_empty() == warnings.is_empty()
