@@ -1,7 +1,7 @@
 // The shared routines, such as abort, that many unrelated bugs pass through.
 import ./output { as_printed }
 import ./place { Place }
-import ./scenario/statement
+import ./statement
 import ./symbols { Name }
 
 pub type Routines { modules: Patterns = Patterns {}, functions: Patterns = Patterns {} }

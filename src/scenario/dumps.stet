@@ -2,10 +2,10 @@
 import /src/dump { Dump, Thread }
 import /src/machine { Word }
 import /src/memory { Memory, Piece }
+import /src/statement { Section, Statement }
 import /src/symbols { Build }
 import ./modules { Definition }
 import ./process { Process }
-import ./statement { Section, Statement }
 import ./threads
 
 // dump NAME

@@ -1,8 +1,8 @@
 // Reads a scenario's `module` section.
 import /src/machine { Range, Word }
 import /src/range_map { Entry, RangeMap }
+import /src/statement { Section, Statement }
 import /src/symbols { Build, FrameShape, LineNumber, Name, SourceLine, Symbols }
-import ./statement { Section, Statement }
 
 pub data Definition { size: Word, symbols: Symbols }
 

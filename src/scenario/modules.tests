@@ -1,4 +1,4 @@
-import ./statement { Mistake }
+import /src/statement { Mistake }
 
 fn parse_text(text: Str) -> Definition {
   parse(statement.sections(statement.parse(text), ["module"]).1[0])

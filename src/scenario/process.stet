@@ -2,9 +2,9 @@
 import /src/dump { Module }
 import /src/machine { Range, Word }
 import /src/range_map { Entry, RangeMap }
+import /src/statement { Statement }
 import /src/symbols { Build, FrameShape }
 import ./modules { Definition }
-import ./statement { Statement }
 
 pub type Process { bases: Map<Text, Word>, loaded: RangeMap<Frozen<Definition>> }
 

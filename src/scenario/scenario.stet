@@ -1,9 +1,9 @@
 // Turns a text scenario into the files that it describes.
 import /src/dump { Dump }
+import /src/statement
 import /src/symbols { Build, Symbols }
 import ./dumps
 import ./modules { Definition }
-import ./statement
 
 pub data Scenario { symbols: List<Symbols>, dumps: Map<Text, Dump> }
 pub data File { name: Text, contents: List<u8> }

@@ -1,5 +1,5 @@
 import /src/dump { Registers }
-import ./statement { Mistake }
+import /src/statement { Mistake }
 
 // Four lines, which each test goes on from.
 const opening = """

@@ -2,10 +2,10 @@
 import /src/dump { Registers, Thread }
 import /src/machine { Range, Word }
 import /src/memory { Piece }
+import /src/statement { Section, Statement }
 import ./modules
 import ./process { Process }
 import ./stack { Stack }
-import ./statement { Section, Statement }
 
 pub data Captured { thread: Thread, pieces: List<Piece>, faults: List<Text> }
 

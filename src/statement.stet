@@ -1,7 +1,8 @@
-// Splits a scenario into statements, one for each line, and reads their words.
+// Splits a scenario or a list of shared routines into statements, one for each line, and reads
+// their words.
 import codec
-import /src/machine { Range, Word }
-import /src/range_map { Overlap }
+import ./machine { Range, Word }
+import ./range_map { Overlap }
 
 pub data Mistake { line: Int, message: Text }
 
