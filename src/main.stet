@@ -3,12 +3,10 @@ must only panic explicitly
 
 import cli
 import io
-import system
 import ./groups
 import ./inputs { Inputs }
-import ./output { print_line }
+import ./output { complain, print_line }
 import ./report
-import ./routines { Routines }
 import ./scenario/scenario
 
 // Rebuilds call stacks from crash dumps and symbol files.
@@ -67,23 +65,10 @@ fn make(source: cli.File, out: cli.File) -> u8 {
   exit_ok
 }
 
-// Returns none if there are no lists, which isn't the same as empty ones.
-fn read_shared(lists: [cli.File]) -> Routines? {
-  if lists.is_empty() { return none }
-
-  var shared = Routines.new()
-  for list in lists {
-    text = io.read_text(list.path())
-    shared.add_list(text) catch mistake { fail Failure { message: "{list.text()}: {mistake}" } }
-  }
-
-  shared
-}
-
 fn show(files: [cli.File], lookup: Lookup, layout: Layout) -> u8 {
   claim never panics
 
-  options = report.Options { shared: read_shared(lookup.shared), folds: layout.fold }
+  options = report.Options { shared: inputs.read_lists(lookup.shared), folds: layout.fold }
   var input = Inputs.with_symbols(lookup.symbols), is_first = true
   for file in files {
     dump = input.read_dump(file) else continue
@@ -98,9 +83,10 @@ fn show(files: [cli.File], lookup: Lookup, layout: Layout) -> u8 {
 fn group(files: [cli.File], lookup: Lookup) -> u8 {
   claim never panics
 
-  shared = read_shared(lookup.shared)
-  var input = Inputs.with_symbols(without_repeats(lookup.symbols)), crashes = List<groups.Crash>()
-  for file in without_repeats(files) {
+  shared = inputs.read_lists(lookup.shared)
+  var input = Inputs.with_symbols(inputs.distinct_paths(lookup.symbols))
+  var crashes = List<groups.Crash>()
+  for file in inputs.distinct_paths(files) {
     dump = input.read_dump(file) else continue
     crashes.push(groups.crash_of(file.text(), dump, input.library, shared))
   }
@@ -108,19 +94,6 @@ fn group(files: [cli.File], lookup: Lookup) -> u8 {
   groups.write(crashes, print_line)
   if input.has_skipped { exit_failed } else { exit_ok }
 }
-
-// Keeps each path where it first comes. Paths that aren't UTF-8 can be printed alike, so it's their
-// bytes that are compared.
-fn without_repeats(files: [cli.File]) -> List<cli.File> {
-  var seen = Set<List<u8>>(), firsts = List<cli.File>()
-  for file in files {
-    if seen.add(file.setting().exact_bytes()) { firsts.push(file) }
-  }
-
-  firsts
-}
-
-fn complain(message: Str) { io.print_error("crashdump: {system.unquoted_line(message)}") }
 
 fn run(command: Command) -> u8 {
   match command {
@@ -135,6 +108,7 @@ fn main() -> u8 {
   run(options.command) catch e {
     match e {
       Failure(failure) => complain(failure.message)
+      inputs.BadList(list) => complain("{list.name}: {list.mistake}")
       inputs.Disagreement(files) =>
         complain("{files.first} and {files.second} disagree about build {files.build}")
       io.Error(error) => complain("{error.unquoted()}")
