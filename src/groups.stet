@@ -7,18 +7,16 @@ import ./routines { Routines }
 import ./unwind { Call, RealFrame }
 import ./warning { Warning, Wordings }
 
+// `warnings` are those of the frames on the way to a blamed caller, or of the scan for an outside
+// address's caller.
+pub data Site { place: Place, basis: Basis = :known, warnings: List<Warning> = [] }
+
 // An address outside every module says little, since all calls to a null pointer have the same one.
-// So such a site also has its caller, which can only be found by a scan. If that scan passed a
-// possible call or missing memory, the real caller may be there, so those count too.
-// A blamed caller has the last two fields instead, which say how far it can be trusted.
-pub data Site {
-  place: Place,
-  guessed_caller: Place? = none,
-  passed_call: Place? = none,
-  lacks_memory: Bool = false,
-  is_guess: Bool = false,
-  warnings: List<Warning> = [],
-}
+// So such a site also has its caller, which can only be found by a scan.
+pub type Basis =
+  | known    // the thread stopped here, in a module, or this is a blamed frame that isn't a guess
+  | guessed  // this is a blamed frame that's a guess
+  | outside(guessed_caller: Place?)
 
 // All that's kept of a dump, so that many can be grouped without being in memory together.
 pub data Crash {
@@ -35,82 +33,84 @@ pub fn crash_of(name: Str, dump: Dump, library: Library, shared: Routines?) -> C
   claim terminates
   claim result.name == name and result.reason == dump.reason
 
-  spec walked = unwind.walk(dump, dump.failed_thread(), library).calls
-  spec blamed = if shared is some(all) { blame.of(dump, library, all, walked) } else { :not_shared }
-  claim result.lacks_caller == (blamed is :no_caller)
-  claim if blamed is :caller(number) {
-    result.stopped == own_site(dump, library).place
+  spec failed = dump.threads[dump.failed_index]
+  spec stop = place.of(dump, library, failed.registers.pc)
+  spec walked = unwind.walk(dump, failed, library).calls
+  spec verdict = if shared is some(all) {
+    blame.of(dump, library, all, walked)
+  } else {
+    :not_shared
+  }
+
+  claim result.lacks_caller == (verdict is :no_caller)
+  claim if verdict is :caller(number) {
+    result.stopped == stop
       and result.site == Site {
         place: place.of(dump, library, walked[number].frame.address),
-        is_guess: walked[number].frame.is_guess,
+        basis: if walked[number].frame.is_guess { :guessed } else { :known },
         warnings: warnings_of(dump, library, walked[..number]),
       }
   } else {
-    result.stopped is none and result.site == own_site(dump, library)
-  }
-
-  crash = Crash { name, reason: dump.reason, site: own_site(dump, library) }
-  listed = shared else return crash
-  calls = unwind.walk(dump, dump.failed_thread(), library).calls
-  match blame.of(dump, library, listed, calls) {
-    :not_shared => crash
-    :no_caller => Crash { ..crash, lacks_caller: true }
-    :caller(number) => {
-      frame = calls[number].frame
-      site = Site {
-        place: place.of(dump, library, frame.address),
-        is_guess: frame.is_guess,
-        warnings: warnings_of(dump, library, calls[..number]),
-      }
-
-      Crash { ..crash, site, stopped: crash.site.place }
-    }
-  }
-}
-
-// The site of a dump that isn't blamed on a caller.
-fn own_site(dump: Dump, library: Library) -> Site {
-  spec failed = dump.threads[dump.failed_index]
-  claim terminates
-  claim not result.is_guess and result.warnings.is_empty()
-  claim result.place == place.of(dump, library, failed.registers.pc)
-  claim result.place is :outside(_) or result == Site { place: result.place }
-
-  spec calls = unwind.walk(dump, failed, library).calls
-  claim if result.place is :outside(_) {
-    match calls.get(1) {
-      some(caller) => caller.frame.found_by is :scan
-        and result.guessed_caller == place.of(dump, library, caller.frame.address)
-      none => result.guessed_caller is none
-    }
-  }
-
-  claim if result.place is :outside(_) {
-    result.lacks_memory == (any gap in calls[0].gaps { gap is :missing_memory(_) })
-      and match result.passed_call {
-        some(passed) => any gap in calls[0].gaps {
-          gap is :scan_passes(call) and passed == place.of(dump, library, call)
-        }
-        none => every gap in calls[0].gaps { gap is not :scan_passes(_) }
+    result.stopped is none
+      and if stop is :outside(_) {
+        result.site == outside_site(dump, library, walked)
+          and result.site.place == stop
+          and (walked.size == 1 or walked[1].frame.found_by is :scan)
+      } else {
+        result.site == Site { place: stop }
       }
   }
 
   thread = dump.failed_thread()
-  var site = Site { place: place.of(dump, library, thread.registers.pc) }
-  if site.place is :outside(_) {
-    trace = unwind.walk(dump, thread, library)
-    if trace.calls.get(1) is some(caller) {
-      site.guessed_caller = place.of(dump, library, caller.frame.address)
+  stopped = place.of(dump, library, thread.registers.pc)
+  crash = Crash { name, reason: dump.reason, site: Site { place: stopped } }
+
+  // A stack can be deep, so it's only walked if a caller may matter.
+  if shared is none and stopped is not :outside(_) { return crash }
+
+  calls = unwind.walk(dump, thread, library).calls
+  blamed = if shared is some(listed) { blame.of(dump, library, listed, calls) } else { :not_shared }
+  if blamed is :caller(number) {
+    frame = calls[number].frame
+    site = Site {
+      place: place.of(dump, library, frame.address),
+      basis: if frame.is_guess { :guessed } else { :known },
+      warnings: warnings_of(dump, library, calls[..number]),
     }
 
-    gaps = trace.calls[0].gaps
-    site.lacks_memory = gaps.any(gap => gap is :missing_memory(_))
-    if gaps.first_where(gap => gap is :scan_passes(_)) is some(:scan_passes(call)) {
-      site.passed_call = place.of(dump, library, call)
-    }
+    return Crash { ..crash, site, stopped }
   }
 
-  site
+  site = if stopped is :outside(_) { outside_site(dump, library, calls) } else { crash.site }
+  Crash { ..crash, site, lacks_caller: blamed is :no_caller }
+}
+
+// The site of a thread that stopped outside every module. If the scan for its caller passed a
+// possible call or missing memory, the real caller may be there, so those count too.
+fn outside_site(dump: Dump, library: Library, calls: [Call]) -> Site {
+  require calls.size > 0
+  claim terminates
+  claim result.place == place.of(dump, library, calls[0].frame.address)
+  claim result.basis is :outside(guessed) and match calls.get(1) {
+    some(caller) => guessed == place.of(dump, library, caller.frame.address)
+    none => guessed is none
+  }
+
+  claim result.warnings.size == calls[0].gaps.size
+  claim every i, gap in calls[0].gaps {
+    (result.warnings[i] is :missing_memory) == (gap is :missing_memory(_))
+      and if gap is :scan_passes(call) {
+        result.warnings[i] == :scan_passes(place.of(dump, library, call))
+      } else {
+        result.warnings[i] is not :scan_passes(_)
+      }
+  }
+
+  Site {
+    place: place.of(dump, library, calls[0].frame.address),
+    basis: :outside(calls.get(1).map(caller => place.of(dump, library, caller.frame.address))),
+    warnings: calls[0].gaps.map(gap => warning.of(dump, library, gap)),
+  }
 }
 
 // Each line comes once, where it's first called for.
@@ -150,7 +150,7 @@ pub proof fn the_real_caller_is_blamed(
   spec calls = unwind.walk(dump, dump.failed_thread(), library).calls
   spec depth = blame.of(dump, library, shared, calls).frame_number()
   claim if crash.stopped is not none
-      and not crash.site.is_guess
+      and crash.site.basis is not :guessed
       and crash.site.warnings.is_empty() {
     depth < real.size
       and crash.site.place == place.of(dump, library, real[depth].address)
@@ -165,88 +165,93 @@ pub proof fn the_real_caller_is_blamed(
 pub fn group(crashes: [Crash]) -> List<Group> {
   claim terminates
   claim every crash in crashes {
-    any each in result { each.site == crash.site }
+    any each in result { each.site.is_like(crash.site) }
   }
 
   claim every each in result {
-    each.crashes == crashes.filter(crash => crash.site == each.site)
+    each.crashes == crashes.filter(crash => each.site.is_like(crash.site))
   }
 
   claim every i in 0..result.size {
-    every j in 0..i { result[i].site != result[j].site }
+    every j in 0..i { not result[i].site.is_like(result[j].site) }
   }
 
   claim every each in result { each.crashes.size > 0 }
   claim every i in 1..result.size { result[i - 1].crashes.size >= result[i].crashes.size }
 
-  var groups = crashes
-    .group_by(crash => crash.site)
-    .map((site, members) => { Group { site, crashes: members } })
+  sites = common_sites(crashes)
+  var members = Map<Site, List<Crash>>()
+  for at, crash in crashes {
+    invariant every i in 0..at { members.has(sites[i]) }
+    invariant every site, alike in members {
+      sites.has(site)
+        and alike.size > 0
+        and alike == crashes[..at].filter(earlier => site.is_like(earlier.site))
+    }
 
+    members.get_or_insert(sites[at], []).push(crash)
+  }
+
+  var groups = members.map((site, alike) => Group { site, crashes: alike })
   groups.sort_by(each => -each.crashes.size)
   groups
 }
 
-// Makes different dumps' warnings equal if they're printed alike.
-fn with_common_warnings(crashes: [Crash]) -> List<Crash> {
+// Whether dumps with these sites belong together. Outside every module, warnings have to name the
+// same places. A blamed dump's only have to be worded alike.
+pub spec fn Site.is_like(self, other: Site) -> Bool {
+  if @basis is :outside(_) { return self == other }
+
+  @place == other.place
+    and @basis == other.basis
+    and @warnings.size == other.warnings.size
+    and every i in 0..@warnings.size { @warnings[i].wording() == other.warnings[i].wording() }
+}
+
+// Returns a site like each crash's. Those that are like each other are equal, so they can be keys.
+fn common_sites(crashes: [Crash]) -> List<Site> {
   claim terminates
   claim result.size == crashes.size
-  claim every i in 0..result.size { result[i].differs_only_in_warnings(crashes[i]) }
-  claim every i in 0..result.size {
-    every j in 0..result[i].site.warnings.size {
-      result[i].site.warnings[j].wording() == crashes[i].site.warnings[j].wording()
-    }
+  claim every i in 0..result.size { result[i].is_like(crashes[i].site) }
+  claim every site in result {
+    every i in 0..result.size { site.is_like(crashes[i].site) == (site == result[i]) }
   }
 
   claim every a in result {
-    every b in result {
-      every x in a.site.warnings {
-        every y in b.site.warnings { (x == y) == (x.wording() == y.wording()) }
-      }
-    }
+    every b in result { a.is_like(b) == (a == b) }
   }
 
-  var wordings = Wordings.new(), done = List<Crash>()
+  var wordings = Wordings.new(), sites = List<Site>()
   for at, crash in crashes {
-    invariant done.size == at and every i in 0..at { done[i].differs_only_in_warnings(crashes[i]) }
-    invariant every i in 0..at {
-      every j in 0..done[i].site.warnings.size {
-        done[i].site.warnings[j].wording() == crashes[i].site.warnings[j].wording()
-      }
+    invariant sites.size == at and every i in 0..at { sites[i].is_like(crashes[i].site) }
+    invariant every site in sites {
+      site.basis is :outside(_) or every each in site.warnings { wordings.has(each) }
     }
 
-    invariant every earlier in done {
-      every each in earlier.site.warnings { wordings.has(each) }
+    if crash.site.basis is :outside(_) {
+      sites.push(crash.site)
+    } else {
+      sites.push(Site { ..crash.site, warnings: wordings.firsts_like(crash.site.warnings) })
     }
-
-    site = Site { ..crash.site, warnings: wordings.firsts_like(crash.site.warnings) }
-    done.push(Crash { ..crash, site })
   }
 
-  done
-}
-
-spec fn Crash.differs_only_in_warnings(self, other: Crash) -> Bool {
-  self == Crash { ..other, site: Site { ..other.site, warnings: @site.warnings } }
-    and @site.warnings.size == other.site.warnings.size
+  sites
 }
 
 // As with a report, the lines may not fit in memory together, and each has to be made safe before
 // it goes to a terminal.
 pub fn write(crashes: [Crash], add_line: fn(Str)) {
-  for index, each in group(with_common_warnings(crashes)) {
+  for index, each in group(crashes) {
     if index > 0 { add_line("") }
     each.write(add_line)
   }
 }
 
 fn Group.write(self, add_line: fn(Str)) {
-  mark = if @site.is_guess { " (guess)" } else { "" }
+  mark = if @site.basis is :guessed { " (guess)" } else { "" }
   add_line("{@crashes.size.with_noun("dump", "dumps")}{mark}: {@site.place.text_with_build()}")
-  for each in @site.warnings { add_line(warning_line(each)) }
-  if @site.lacks_memory { add_line(warning_line(:missing_memory)) }
-  if @site.passed_call is some(call) { add_line(warning_line(:scan_passes(call))) }
-  if @site.guessed_caller is some(caller) {
+  for each in @site.warnings { add_line(warning.line("  ", each.wording())) }
+  if @site.basis is :outside(some(caller)) {
     add_line("  caller, by scan (guess): {caller.text_with_build()}")
   }
 
@@ -259,5 +264,3 @@ fn Group.write(self, add_line: fn(Str)) {
     if crash.stopped is some(at) { add_line("    stopped: {at.text_with_build()}") }
   }
 }
-
-fn warning_line(each: Warning) -> Text { warning.line("  ", each.wording()) }
