@@ -1,19 +1,18 @@
 #!/bin/sh
 # Checks that symbols which no dump needs don't slow the built program, $PROGRAM, once they're read.
 # Each run needs about a second, and would take minutes if they did.
-set -eu
+. "$(dirname "$0")/helpers.sh"
 
 # There are 300 builds' symbols for each of 100 modules.
 awk 'BEGIN {
   for (i = 0; i < 30000; i++) printf "module app%d %040x size 16\nfunction 0..16 f\n", i % 100, i
-}' > scenario
-"$PROGRAM" make scenario --out store > /dev/null
+}' | make_into store
 
 # This takes a command line, which has to print the same with those symbols as without them.
-expect_quick() {
-  "$PROGRAM" "$@" > expected
-  timeout 30 "$PROGRAM" "$@" --symbols store > printed || { echo "$1 $2: exit $?"; exit 1; }
-  cmp expected printed
+expect_store_is_ignored() {
+  run "$@" > expected
+  run "$@" --symbols store > printed
+  expect_same expected printed
 }
 
 awk 'BEGIN {
@@ -21,11 +20,10 @@ awk 'BEGIN {
   print "dump modules"
   for (m = 0; m < 200; m++) printf "load libsystem%d ff%038x at %d\n", m, m, m * 16
   print "thread 1 stack 0x8000..0x9000\nstop 4 frame 0\nfault abort"
-}' > scenario
-"$PROGRAM" make scenario --out made > /dev/null
+}' | make_into made
 
 # One dump stands for a backlog of 10,000, which would be slow to make.
-expect_quick show $(awk 'BEGIN { for (d = 0; d < 10000; d++) print "made/modules.dump" }')
+expect_store_is_ignored show $(awk 'BEGIN { for (d = 0; d < 10000; d++) print "made/modules.dump" }')
 
 # Each of these dumps has 300,000 of something else that's looked up in the symbols.
 awk 'BEGIN {
@@ -49,11 +47,10 @@ awk 'BEGIN {
   print "dump warnings" opening "\ncall own+0 frame 0\ncall wide+0 frame 4 linked"
   for (i = 0; i < count; i++) print "call wide+" i * 4 " frame 0"
   print closing
-}' > scenario
-"$PROGRAM" make scenario --out made > /dev/null
+}' | make_into made
 
 echo 'module wide' > list
 for name in loads threads frames warnings; do
-  expect_quick show made/$name.dump --shared list --fold
-  expect_quick group made/$name.dump --shared list
+  expect_store_is_ignored show made/$name.dump --shared list --fold
+  expect_store_is_ignored group made/$name.dump --shared list
 done

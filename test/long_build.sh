@@ -1,7 +1,7 @@
 #!/bin/sh
 # Checks that the built program, $PROGRAM, doesn't pay for a long build identifier at every frame,
 # gap or thread. Each run needs about a second, and would take minutes if it did.
-set -eu
+. "$(dirname "$0")/helpers.sh"
 
 awk 'BEGIN {
   count = 200000
@@ -26,23 +26,23 @@ awk 'BEGIN {
   for (i = 1; i <= count; i++) {
     print "thread " i " stack " i * 4 ".." i * 4 + 4 "\nstop app+32 frame 0"
   }
-}' > scenario
-"$PROGRAM" make scenario --out made > /dev/null
+}' | make_into made
 
-# This takes a command, a dump, a pattern, and how many lines have to match it.
-expect_quick() {
+# This takes a command, a dump, a pattern, and how many lines have to match it, both with the
+# other modules' symbols and without them.
+expect_matches() {
   for symbols in '' '--symbols made'; do
-    timeout 30 "$PROGRAM" $1 made/$2.dump $symbols > printed || { echo "$1 $2: exit $?"; exit 1; }
-    test "$(grep -c "$3" printed)" = $4
+    run $1 made/$2.dump $symbols > printed
+    expect_lines $4 "$3" < printed
   done
 }
 
-expect_quick show scanned ' scan (guess) .* app+0x10$' 200000
-expect_quick show passed ' the link passes what may be app+0x10 \| app+0x20$' 400000
-expect_quick show threads ' registers .* app+0x20$' 200000
-expect_quick group scanned '^  caller, by scan (guess): app+0x10, build abab' 1
-expect_quick group passed '^  caller, by scan (guess): app+0x20, build abab' 1
+expect_matches show scanned ' scan (guess) .* app+0x10$' 200000
+expect_matches show passed ' the link passes what may be app+0x10 \| app+0x20$' 400000
+expect_matches show threads ' registers .* app+0x20$' 200000
+expect_matches group scanned '^  caller, by scan (guess): app+0x10, build abab' 1
+expect_matches group passed '^  caller, by scan (guess): app+0x20, build abab' 1
 
 echo 'module app' > list
-expect_quick 'show --shared list' blamed '^  blamed: #200001$' 1
-expect_quick 'group --shared list' blamed ' the link passes what may be app+0x10, build abab' 1
+expect_matches 'show --shared list' blamed '^  blamed: #200001$' 1
+expect_matches 'group --shared list' blamed ' the link passes what may be app+0x10, build abab' 1
