@@ -1,14 +1,68 @@
 # crashdump
 
-Reads an invented machine's crash dumps and symbol files, rebuilds each thread's call stack with
-function names and lines, and groups the dumps that failed in the same place. It also creates both
-kinds of file from text scenarios.
+`crashdump` helps a support engineer find out where a program crashed, and which crashes are the same.
+It reads the crash dumps and symbol files of an invented machine, rebuilds each thread's call stack
+with function names and lines, and groups the dumps that failed in the same place. Since the machine
+isn't real, it also makes both kinds of file from text scenarios.
 
-Build it with `stet build`, which writes tmp/main. Then:
+It says how it found each frame, marks its guesses, and never uses another build's symbols. The last
+section, "What's proved and what's tested", says how far you can rely on that.
 
-    tmp/main make examples/viewer.txt --out tmp/demo
-    tmp/main show tmp/demo/monday.dump --symbols tmp/demo
-    tmp/main group tmp/demo/*.dump --symbols tmp/demo
+## Getting started
+
+Run `stet build` in this folder, which writes the program to tmp/main. Then use `make` to create some
+dumps and symbol files, here for five crashes of a picture viewer:
+
+    $ tmp/main make examples/viewer.txt --out tmp/demo
+    wrote viewer-5f3a91c2.sym
+    wrote codec-77aa02.sym
+    wrote monday.dump
+    wrote tuesday.dump
+    wrote wednesday.dump
+    wrote thursday.dump
+    wrote friday.dump
+
+`show` prints the calls of each thread in a dump, innermost first:
+
+    $ tmp/main show tmp/demo/monday.dump --symbols tmp/demo
+    tmp/demo/monday.dump: bad write at 0x0, in thread 1
+
+    Modules
+      0x00400000  viewer, build 5f3a91c2: symbols match
+      0x00500000  codec, build 77aa01: no symbols (ignored those for build 77aa02)
+
+    Thread 1 (failed)
+      pc=0x00400410 sp=0x0007ff58 fp=0x0007ffc0 r0=0x00000000 r1=0x00000000 r2=0x00000000 r3=0x00000000
+      #0   0x00400410  registers           copy_pixels at pixels.c:9 in viewer
+      #1   0x00400330  frame size          scale_rows at scale.c:54 in viewer
+      #2   0x00400250  frame link          open_picture at picture.c:38 in viewer
+      #3   0x00400120  frame size          main at main.c:12 in viewer
+      end of the stack
+
+    Thread 2
+      pc=0x005001c8 sp=0x0006ffc8 fp=0x00000000 r0=0x00000000 r1=0x00000000 r2=0x00000000 r3=0x00000000
+      #0   0x005001c8  registers           codec+0x1c8
+      #1   0x00400410  scan (guess)        copy_pixels at pixels.c:9 in viewer
+      #2   0x00500040  frame size (guess)  codec+0x40
+      no caller could be found
+
+Thread 1 failed in `copy_pixels`, at line 9 of pixels.c. There are no symbols for this build of
+`codec`, so thread 2's callers are only guesses.
+
+`group` lists the dumps that failed in each place, with the largest group first:
+
+    $ tmp/main group tmp/demo/*.dump --symbols tmp/demo
+    3 dumps: copy_pixels at pixels.c:9 in viewer
+      tmp/demo/friday.dump: bad read at 0x41414141
+      tmp/demo/monday.dump: bad write at 0x0
+      tmp/demo/tuesday.dump: bad write at 0x4
+
+    1 dump: 0x00000000, outside every module
+      caller, by scan (guess): open_picture at picture.c:38 in viewer
+      tmp/demo/thursday.dump: bad jump
+
+    1 dump: codec+0x2a0, build 77aa01
+      tmp/demo/wednesday.dump: division by zero
 
 `--symbols` takes a symbol file or a folder of .sym files, and can be repeated. Subfolders aren't
 searched. For a folder with no name that ends in `.sym`, `crashdump: FOLDER has no .sym files` is
@@ -20,14 +74,9 @@ pipe, and 102 if memory ran out.
 
 ## Reading a stack
 
-    #0   0x00400410  registers           copy_pixels at pixels.c:9 in viewer
-    #1   0x00400330  frame size          scale_rows at scale.c:54 in viewer
-    #2   0x00400250  frame link          open_picture at picture.c:38 in viewer
-    #3   0x00400120  frame size          main at main.c:12 in viewer
-    end of the stack
-
-Frame 0 is where the thread stopped, and each later address is that of a call instruction. A caller
-is found by the first of these that works:
+Each frame's line has its number, its address, how it was found and its place in the code. Frame 0 is
+where the thread stopped, and each later address is that of a call instruction. A caller is found by
+the first of these methods that works:
 
 | Method | How |
 |-|-|
@@ -38,10 +87,10 @@ is found by the first of these that works:
 If pc is outside every module, or isn't a multiple of 4, the thread has probably made a wild jump and
 has no frame there. Its caller is then only looked for by a scan.
 
-Every frame below a scanned one is marked `(guess)` too. A line that begins `calls may be missing`
-says why a frame size led nowhere, or where a link or a scan crossed missing memory or passed a
-possible call in a module. A stack ends with `end of the stack` if the walk reached its outermost
-frame, and otherwise with `no caller could be found`.
+Every frame below a scanned one is marked `(guess)` too. A *warning* is a line that begins
+`calls may be missing`. It says why a frame size led nowhere, or where a link or a scan crossed
+missing memory or passed a possible call in a module. A stack ends with `end of the stack` if the
+walk reached its outermost frame, and otherwise with `no caller could be found`.
 
 A warning about the frame size comes first. If a link crosses missing memory, it then names the first
 missing word. After that it names every possible call in a module that it passes, in a function or
@@ -52,16 +101,22 @@ not, from the innermost outward, and each address once.
 A stack overflow can have thousands of frames. `show --fold` prints those that repeat just once:
 
     $ tmp/main make examples/parser.txt --out tmp/parser
+    wrote parser-3c07.sym
+    wrote overflow.dump
     $ tmp/main show tmp/parser/overflow.dump --symbols tmp/parser --fold
+    tmp/parser/overflow.dump: stack overflow, in thread 1
 
-That report's stack is:
+    Modules
+      0x00020000  parser, build 3c07: symbols match
 
-    #0   0x00020120  registers           value at value.c:20 in parser
-    #1   0x00020210  frame size          list at list.c:30 in parser
-    #2   0x00020110  frame size          value at value.c:20 in parser
-    ... #3 to #8 repeat #1 to #2 (4 rounds in all)
-    #9   0x00020010  frame size          main at main.c:10 in parser
-    end of the stack
+    Thread 1 (failed)
+      pc=0x00020120 sp=0x00008f88 fp=0x00008f8c r0=0x00000000 r1=0x00000000 r2=0x00000000 r3=0x00000000
+      #0   0x00020120  registers           value at value.c:20 in parser
+      #1   0x00020210  frame size          list at list.c:30 in parser
+      #2   0x00020110  frame size          value at value.c:20 in parser
+      ... #3 to #8 repeat #1 to #2 (4 rounds in all)
+      #9   0x00020010  frame size          main at main.c:10 in parser
+      end of the stack
 
 A *round* is one to eight consecutive frames. The frames right after it *repeat* it if they have the
 same addresses and the same warning lines, in the same order. They also need the same methods and
@@ -147,9 +202,10 @@ heads the dump's group, so it's 0 unless a caller is blamed.
 - A group's count has commas from 1,000 on, as in `20,000 dumps:`.
 - Every symbol file is held in memory, whether or not a dump needs it. A dump takes about twice its
   size, and more if it's mostly frames or possible calls.
-- The reader sets no limit on the size of a file, a name or a build identifier. A file that doesn't fit
-  in memory ends the run, and long names take time at every frame. A group's warnings are never cut
-  short, so a small dump can print a lot, but a long name doesn't cost memory again for each warning.
+- The reader sets no limit on the size of a file, a name or a build identifier. A file that doesn't
+  fit in memory ends the run, and long names take time at every frame. A group's warnings are never
+  cut short, so a small dump can print a lot, but a long name doesn't cost memory again for each
+  warning.
 - `make` leaves older files in `--out`, and can stop partway if a file can't be written. Either way,
   the folder can end up with files from two versions of a scenario.
 - `make` names a symbol file after its module's name and build, so those have to fit in a file's name.
@@ -157,19 +213,20 @@ heads the dump's group, so it's 0 unless a caller is blamed.
 
 ## The machine
 
-It's little-endian, and addresses, registers and instructions all have 32 bits. An instruction starts
-at a multiple of 4. The registers are pc, sp, fp and r0 to r3. The stack grows down, and its top word
-is a zero. A call pushes the address of the next instruction, and the function's *frame* goes below
-that. A *linked* frame saves the caller's fp in its top word and points fp at it. Any other frame
-leaves fp alone.
+The machine is little-endian, and its addresses, registers and instructions all have 32 bits. An
+instruction starts at a multiple of 4. The registers are pc, sp, fp and r0 to r3.
+
+The stack grows down, and its top word is a zero. A call pushes the address of the next instruction,
+and the function's *frame* goes below that. A *linked* frame saves the caller's fp in its top word and
+points fp at it. Any other frame leaves fp alone.
 
 A .dump or .sym file is `CDMP` or `CSYM`, a record in Stet's binary format (src/dump.stet and
 src/symbols.stet), and a little-endian CRC-32 of all that.
 
 ## Scenarios
 
-examples/viewer.txt is a whole one. Each line is a statement, indentation doesn't matter, and a word
-that starts with `#` begins a comment. Numbers are decimal or `0x` hex, and a RANGE such as
+examples/viewer.txt is a whole scenario. Each line is a statement, indentation doesn't matter, and a
+word that starts with `#` begins a comment. Numbers are decimal or `0x` hex, and a RANGE such as
 `0x10..0x20` leaves out its end. A BUILD or BYTES is pairs of hex digits.
 
 | Statement | Meaning |
@@ -194,51 +251,35 @@ In a dump, an ADDRESS, a VALUE or an end of `omit`'s range can be a number or `M
 
 ## What's proved and what's tested
 
-Proved, for every dump and set of symbols:
+These five promises are proved for every dump and every set of symbols:
 
-- A function, a line or a frame size is only ever taken from symbols whose build identifier equals
-  the module's. An address gets the function and the line whose ranges have it, whenever there are
-  any.
-- Reading a word gives an answer only if the dump holds all four of its bytes. Every caller comes
-  from such a word, inside the thread's own stack, and so does the zero that ends a stack.
-- Each frame was found as it says, and by the first method that works: its callee's frame size, then
-  a link, then a scan for the nearest return address. NOTES.md says which links and addresses count.
-  A walk gives up only if no method works, and reaches the end of the stack only if its last frame's
-  size or link leads to the top word.
-- A frame gets a warning (`calls may be missing`) if its size leads nowhere, or if a link or a scan
-  from it crosses missing memory or passes a return address into any module. Both name the first
-  missing word that they cross. A link names every such call that it passes, and a scan at least one.
-  What a warning says about the dump is true, though the call that it names may be stale.
-- A frame is a guess exactly when it or an earlier one was scanned. Each method's label names that
-  method, and says `(guess)` for a guess.
-- If pc isn't a multiple of 4, frame 0's caller is only looked for by a scan, and every caller in that
-  thread is a guess.
-- Decoding a file, walking a stack and grouping always end, though no time limit is proved. `show`
-  and `group` never panic, though they can run out of memory, since they hold a whole file once its
-  first four bytes are right.
-- Two addresses have the same place exactly when "Groups" says so. Unless it's blamed on a caller, a
-  dump's place is where its failed thread stopped. If that's outside every module, its guessed caller
-  is that walk's second frame, and its warnings are the first frame's.
-- A list's NAME matches just that name, or with a final `*`, just the names that start that way.
-- Given which frames are shared, a dump is blamed exactly when "Shared routines" says so, and on that
-  frame. It then has that frame's place, and is a guess if that frame is. It has every warning from
-  the frames on the way there, with none repeated. If they have none, neither does it.
-- Whatever the lists say, grouping puts each dump that it's given in exactly one group, with all the
-  others that have its place, guess mark, guessed caller and warnings, and no more. Blamed dumps'
-  warnings are the same exactly when they're worded alike. The largest group comes first.
-- Folding either keeps each frame or counts it in exactly one fold, in order, and always keeps the
-  blamed frame. A fold has at least three whole rounds of at most eight frames. Each frame that it
-  replaces has the address, method and guess mark of the frame a round before it, and warnings that
-  are worded alike.
+1. No function, line or frame size is ever taken from another build's symbols.
+2. Memory that the dump doesn't hold is never read, as zeros or as anything else.
+3. Each frame was found in the way that it says. It's a guess exactly when it or an earlier frame was
+   found by a scan.
+4. Each dump that's grouped is in exactly one group, with all the others that have the same place and
+   the same doubts, and no more.
+5. No damaged file can make `show` or `group` panic, and decoding a file and walking a stack always
+   end. A run can still run out of memory, and no time limit is proved.
 
-Proved of the calls that were really made (src/unwind_truth.stet and src/groups.stet), whatever
-their locals hold:
+One more is proved only for a stack that hasn't been overwritten, on the suppositions under "Real
+calls":
 
-- However many symbols or bytes are missing, a frame that isn't a guess is a real call. If a call is
-  skipped between two such frames, or between one and the end of the stack, there's a warning there.
+6. A frame that isn't a guess is a call that was really made, and no call is skipped between two such
+   frames without a warning.
+
+The proofs are about the stacks and groups that the program works out. Finding the files, reading the
+lists and printing the results are only tested, and so is `make`. To check it all, run
+`stet prove --thorough` and then `stet test --thorough --scripts`.
+
+### Real calls
+
+These are proved of the calls that were really made, whatever their locals hold:
+
+- Promise 6 holds however many symbols or bytes are missing. There's also a warning if a call is
+  skipped between a frame that isn't a guess and the end of the stack.
 - If pc is a multiple of 4, the stack is all there, and every frame is in a module and has a known
-  size or a link at an address other than zero, the walk gives exactly the calls that were made, with
-  no guesses.
+  size or a link at an address other than zero, the walk gives exactly those calls, with no guesses.
 - A blamed dump with no guess and no warning is under the innermost real call that isn't shared.
 
 All three suppose that:
@@ -251,27 +292,58 @@ All three suppose that:
 
 If any of that is false, a frame that isn't a guess can be wrong, or skip a call with no warning.
 
-Only tested:
+### The rest of what's proved
 
-- That scenarios lay out stacks as those proofs suppose.
-- That scans find the real calls when there are no stale addresses. A call that's in none of its
-  module's functions is only named in a warning.
-- That a link's warnings come in order and once each, and which of several calls a scan names.
-- The order of groups of one size, and that `group` takes a repeated path once.
-- Reading the lists, and that a frame is looked up by its module's and its function's printed names.
-- How warnings are worded. Grouping blamed dumps and folding both compare warnings by their wording,
-  so it isn't proved that they tell different warnings apart.
-- The order of a blamed dump's warnings, and that each comes from a frame on the way to the blamed one.
-- That every frame, guess mark, warning and readable dump reaches the printed text, and the rest of
-  that text.
-- That neither a report nor the text of a frame's or a group's warnings is held in memory.
-- That every round which qualifies is folded, by the right length, and that the rounds and fold lines
-  reach the printed text.
-- That a huge file of the wrong kind is skipped, and that a long build identifier in a dump doesn't
-  slow down each frame.
-- That once they're read, symbol files which no dump needs don't slow down a run.
-- The rest of scenarios, writing and reading back the files, finding them, and reporting a folder that
-  has none.
+These are proved of every stack:
+
+- An address gets the function and the line whose ranges have it, whenever its build's symbols have
+  any.
+- Every caller comes from a word of the thread's own stack, and so does the zero that ends it.
+- A caller is found by the first method that works, and a scan takes the nearest return address.
+  NOTES.md says which links and addresses count. A walk gives up only if no method works, and reaches
+  the end of the stack only if its last frame's size or link leads to the top word.
+- If pc isn't a multiple of 4, frame 0's caller is only looked for by a scan, so every caller is a
+  guess.
+- A frame gets a warning if its size leads nowhere. A link or a scan names the first missing word that
+  it crosses. A link names every possible call in a module that it passes, and a scan at least one.
+- What a warning says about the dump is true, though the call that it names may be stale.
+- Each method's label names that method, and says `(guess)` for a guess.
+- Folding keeps each frame or counts it in exactly one fold, in order, and always keeps the blamed
+  frame. A fold has at least three whole rounds of at most eight frames. A replaced frame has the
+  address, method and guess mark of the frame a round before it, and warnings that are worded alike.
+
+These are proved of every group:
+
+- Two addresses have the same place exactly when "Groups" says so.
+- Unless it's blamed on a caller, a dump's place is where its failed thread stopped. If that's outside
+  every module, its guessed caller is the walk's second frame, and its warnings are the first frame's.
+- A list's NAME matches just that name, or with a final `*`, just the names that start that way.
+- Given which frames are shared, a dump is blamed exactly when "Shared routines" says so, and on
+  that frame. It then has that frame's place and guess mark. It has every warning from the frames on
+  the way there, with none repeated, and has none if they have none.
+- The doubts in promise 4 are the guess mark, the guessed caller and the warnings. Blamed dumps'
+  warnings are the same exactly when they're worded alike, and others' when they name the same places.
+- Grouping always ends, and the largest group comes first.
+
+### What's only tested
+
+- Every frame, guess mark, warning, fold and readable dump reaches the printed text, and the rest of
+  that text is right.
+- Warnings are worded as this page says. Blamed dumps and folds compare warnings by their wording, so
+  it isn't proved that they tell different warnings apart.
+- Scans find the real calls when there are no stale addresses, except that a call in none of its
+  module's functions is only named in a warning. A scan names the first call that it passes.
+- A link's warnings come in order and once each. A blamed dump's come in order, and each is from a
+  frame on the way to the blamed one.
+- Every round that qualifies is folded, by the right length.
+- Groups of one size keep the command line's order, and `group` takes a repeated path once.
+- Lists are read correctly, and a frame is looked up by its module's and its function's printed names.
+- Scenarios make the files that they describe, with stacks laid out as "Real calls" supposes. Those
+  files are found and read back, and a folder that has none is reported.
+- Neither a report nor the text of its warnings or a group's is held in memory, and a huge file of the
+  wrong kind is skipped.
+- A long build identifier in a dump doesn't slow down each frame, and once they're read, symbol files
+  that no dump needs don't slow down a run.
 
 A file's checksum, and its rules such as that a table's ranges or two threads' stacks don't overlap,
 are checked whenever it's read.
