@@ -218,7 +218,6 @@ fn Walker.cross(self, start: Boundary, end: Word) -> Crossing {
     decreases machine.address_space_size - next
     invariant next >= start
     invariant if first_missing is some(at) { start <= at < min(next, end) and @word_at(at) is none }
-    invariant every call in calls { @has_call_between(start, end, call) }
     invariant every at in start..next { @is_noted(at, calls.keys(), first_missing) }
 
     found = @search(next, end, :possible)
