@@ -214,18 +214,20 @@ fn Walker.cross(self, start: Boundary, end: Word) -> Crossing {
   claim if result.first_missing is some(at) { start <= at < end and @word_at(at) is none }
 
   var next = start, calls = Set<Word>(), first_missing: Word? = none
-  loop {
-    decreases machine.address_space_size - next
+  while next <= end - word_size {
+    decreases end - next
     invariant next >= start
     invariant if first_missing is some(at) { start <= at < min(next, end) and @word_at(at) is none }
     invariant every at in start..next { @is_noted(at, calls.keys(), first_missing) }
 
     found = @search(next, end, :possible)
     first_missing = first_missing else found.first_missing
-    (slot, call) = found.candidate else return Crossing { calls: calls.into_list(), first_missing }
+    (slot, call) = found.candidate else break
     calls.add(call)
     next = slot + word_size
   }
+
+  Crossing { calls: calls.into_list(), first_missing }
 }
 
 // Steps over the aligned words and the holes from `start` up to `end`, to the first return address
